@@ -1,5 +1,5 @@
 // The interpreter's inner loop. It runs one frame until it needs the kernel or its ticks are spent.
-import ./script { Instruction }
+import ./script { Call, Instruction }
 
 pub type Fault = overflow | division_by_zero
 
@@ -13,7 +13,7 @@ Fault is Shown {
 }
 
 // Why the interpreter stopped.
-pub type Trap = out_of_ticks | fault(Fault) | finish(Int)
+pub type Trap = out_of_ticks | fault(Fault) | call(Call) | finish(Int)
 
 // Unless the ticks ran out, position is that of the instruction that trapped, and its tick is
 // counted.
@@ -51,6 +51,10 @@ pub fn execute(code: [Instruction], start: Size, edit slots: [Int], budget: Size
       :jump_if_unequal(b) => if slots[b.left] != slots[b.right] { next = b.target }
       :jump_if_less(b) => if slots[b.left] < slots[b.right] { next = b.target }
       :jump_if_at_most(b) => if slots[b.left] <= slots[b.right] { next = b.target }
+      :call(call) => {
+        trap = :call(call)
+        break
+      }
       :finish(value) => {
         trap = :finish(slots[value])
         break

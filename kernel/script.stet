@@ -10,6 +10,7 @@ pub const input_slot: Slot = 0
 
 pub data Operands { to: Slot, left: Slot, right: Slot }
 pub data Branch { left: Slot, right: Slot, target: u32 }
+pub data Call { to: Slot, routine: u32, input: Slot }
 
 pub type Instruction =
   | set(Slot, Slot)
@@ -23,6 +24,7 @@ pub type Instruction =
   | jump_if_unequal(Branch)
   | jump_if_less(Branch)
   | jump_if_at_most(Branch)
+  | call(Call)
   | finish(Slot)
 
 pub data Script {
@@ -33,12 +35,16 @@ pub data Script {
   frame: List<Int>,
 }
 
+// What a script can refer to in its kernel.
+pub data Names { routines: Map<Text, u32> = Map() }
+
 pub type Mistake =
   | bad_statement
   | bad_name(Text)
   | bad_value(Text)
   | unknown_label(Text)
   | repeated_label(Text)
+  | unknown_routine(Text)
   | too_long
 
 pub data BadScript { line: Size, mistake: Mistake }
@@ -51,12 +57,16 @@ BadScript is Shown {
       :bad_value(word) => "{word} is neither a 64-bit number nor a variable that the script sets"
       :unknown_label(word) => "there's no label {word}"
       :repeated_label(word) => "there's already a label {word}"
+      :unknown_routine(word) => "no routine called {word} has been added yet"
       :too_long => "a script can't have over 2^32 statements, variables or constants"
     }
 
     "line {@line}: {problem}"
   }
 }
+
+// A variable with one of these names would make a statement ambiguous.
+const keywords: List<Text> = ["call"]
 
 data Statement { line: Size, words: List<Str> }
 
@@ -67,7 +77,7 @@ type Compiler {
   frame: List<Int> = [],
 }
 
-pub fn compile(source: Str) -> Script fails BadScript {
+pub fn compile(source: Str, names: Names = Names {}) -> Script fails BadScript {
   var compiler = Compiler {}, statements = List<Statement>()
   compiler.declare_variable("input") catch _ { panic("an empty frame has room for input") }
 
@@ -92,7 +102,7 @@ pub fn compile(source: Str) -> Script fails BadScript {
 
   var code = List<Instruction>()
   for statement in statements {
-    code.push(compiler.instruction(statement.words) catch mistake {
+    code.push(compiler.instruction(statement.words, names) catch mistake {
       fail BadScript { line: statement.line, mistake }
     })
   }
@@ -100,12 +110,16 @@ pub fn compile(source: Str) -> Script fails BadScript {
   Script { code, lines: statements.map(statement => statement.line), frame: take compiler.frame }
 }
 
-fn Compiler.instruction(edit self, words: [Str]) -> Instruction fails Mistake {
+fn Compiler.instruction(edit self, words: [Str], names: Names) -> Instruction fails Mistake {
   match words {
     ["return", value] => :finish(@value(value))
     ["goto", label] => :jump(@label(label))
     ["if", left, test, right, "goto", label] => {
       branch(test, Branch { left: @value(left), right: @value(right), target: @label(label) })
+    }
+    [to, "=", "call", name, input] => {
+      routine = names.routines.get(name) else fail :unknown_routine(name)
+      :call(Call { to: @value(to), routine, input: @value(input) })
     }
     [to, "=", value] => :set(@value(to), @value(value))
     [to, "=", left, sign, right] => {
@@ -140,7 +154,7 @@ fn branch(test: Str, written: Branch) -> Instruction fails Mistake {
 }
 
 fn Compiler.declare_variable(edit self, name: Str) fails Mistake {
-  if not is_name(name) { fail :bad_name(name) }
+  if not is_name(name) or keywords.has(name) { fail :bad_name(name) }
   if not @variables.has(name) { @variables[name] = @new_slot(0) }
 }
 

@@ -1,0 +1,55 @@
+// Enters and leaves routines.
+part of evict
+
+type Frame {
+  routine: u32,
+  script: Size,
+  // Where its slots begin in its task's.
+  base: Size,
+  // The next instruction, or the one that hasn't completed, such as a call.
+  position: Size = 0,
+  // Where the result of the call that it's making will go.
+  result_slot: script.Slot = 0,
+}
+
+fn Kernel.enter(edit self, index: Size, routine: u32, input: Int) {
+  @push_frame(index, routine, @routines[routine].built_in, input)
+}
+
+fn Kernel.push_frame(edit self, index: Size, routine: u32, script_index: Size, input: Int) {
+  edit task = @tasks[index]
+  base = task.slots.size
+  task.slots.extend(@scripts[script_index].frame)
+  task.slots[base + script.input_slot] = input
+  task.frames.push(Frame { routine, script: script_index, base })
+}
+
+fn Kernel.leave(edit self, index: Size, result: Int) {
+  depth = @tasks[index].frames.size - 1
+  @unwind(index, depth)
+  edit task = @tasks[index]
+  if edit task.frames.last() is some(caller) {
+    task.slots[caller.base + caller.result_slot] = result
+    caller.position += 1
+  } else {
+    task.state = :ended
+    @report(index, :finished(result))
+  }
+}
+
+fn Kernel.handle_fault(edit self, index: Size, fault: Fault) {
+  frame = @tasks[index].frames[@tasks[index].frames.size - 1]
+  failure = Failure { routine: @routines[frame.routine].name, line: @line_of(frame), fault }
+  @report(index, :failed(failure))
+  @unwind(index, 0)
+  @tasks[index].state = :ended
+}
+
+// Removes the frame at this depth and all that it has called.
+fn Kernel.unwind(edit self, index: Size, depth: Size) {
+  edit task = @tasks[index]
+  task.slots.truncate(task.frames[depth].base)
+  task.frames.truncate(depth)
+}
+
+fn Kernel.line_of(self, frame: Frame) -> Size { @scripts[frame.script].lines[frame.position] }

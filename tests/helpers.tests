@@ -1,0 +1,15 @@
+import evict { Kernel, Routine }
+
+// A script is written on one line here, with semicolons for its line breaks.
+pub fn lines(script: Str) -> Text { script.replace("; ", "\n") }
+
+pub fn routine(edit kernel: Kernel, name: Str, script: Str) -> Routine {
+  kernel.add_routine(name, lines(script))
+}
+
+// Runs every task to its end, and returns the events as a user would print them.
+pub fn finish(edit kernel: Kernel) -> List<Text> {
+  events = kernel.run(100_000)
+  if not kernel.is_idle() { panic("a task is stuck") }
+  events.map(event => "{event}")
+}
