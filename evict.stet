@@ -5,9 +5,10 @@
 
 pub module
 
-part kernel/calls, kernel/events, kernel/scheduler
+part kernel/calls, kernel/events, kernel/locking, kernel/scheduler
 
 import ./kernel/machine
+import ./kernel/memory { Memory }
 import ./kernel/script { Names, Script }
 
 pub type BadScript = script.BadScript
@@ -21,13 +22,14 @@ pub data Settings {
   turn: Ticks = 10,
 }
 
-// Use a Routine only with the kernel that it came from.
+// Use a Region or a Routine only with the kernel that it came from.
+pub type Region { index: u32 }
 pub type Routine { index: u32 }
 
 // Tasks are numbered from 1, in the order in which they were started.
 pub type TaskId = distinct Int
 
-// A routine's name has to be one that a script can spell, and can't be in use.
+// A region's or a routine's name has to be one that a script can spell, and can't be in use.
 pub type BadName = misspelled(Text) | taken(Text)
 
 BadName is Shown {
@@ -44,6 +46,7 @@ type RoutineEntry { name: Text, built_in: Size }
 pub type Kernel {
   settings: Settings,
   names: Names = Names {},
+  memory: Memory = Memory {},
   scripts: List<Script> = [],
   routines: List<RoutineEntry> = [],
   // A task's place in this list is reused, with its memory, once the task has ended.
@@ -59,6 +62,14 @@ pub type Kernel {
 
 pub fn Kernel.new(settings: Settings = Settings {}) -> Kernel {
   Kernel { settings, turn_left: settings.turn }
+}
+
+// Adds some words of kernel data, with a lock that a script has to hold to use them.
+pub fn Kernel.add_region(edit self, name: Str, contents: [Int]) -> Region fails BadName {
+  index = next_index(@names.regions, name)
+  @memory.add_area(name, contents)
+  @names.regions[name] = index
+  Region { index }
 }
 
 // Adds a routine with its built-in script. That script can only call routines that were added
@@ -98,6 +109,18 @@ pub fn Kernel.run(edit self, ticks: Size) -> List<Event> {
 
 // Whether every task has ended.
 pub fn Kernel.is_idle(self) -> Bool { @turns.is_empty() }
+
+// Returns a word of a region, or none if the index is out of bounds.
+pub fn Kernel.word(self, region: Region, index: Int) -> Int? {
+  area = @memory.areas[region.index]
+  if not 0 <= index < area.size { return none }
+  @memory.words[area.base + index]
+}
+
+// Returns the task that holds a region's lock.
+pub fn Kernel.holder(self, region: Region) -> TaskId? {
+  @tasks[try @memory.areas[region.index].lock.holder].id
+}
 
 fn Kernel.add_script(edit self, source: Str) -> Size {
   @scripts.push(script.compile(source, @names))

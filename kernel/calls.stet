@@ -6,6 +6,8 @@ type Frame {
   script: Size,
   // Where its slots begin in its task's.
   base: Size,
+  // Where the locks that it takes begin in its task's record.
+  first_lock: Size,
   // The next instruction, or the one that hasn't completed, such as a call.
   position: Size = 0,
   // Where the result of the call that it's making will go.
@@ -21,7 +23,7 @@ fn Kernel.push_frame(edit self, index: Size, routine: u32, script_index: Size, i
   base = task.slots.size
   task.slots.extend(@scripts[script_index].frame)
   task.slots[base + script.input_slot] = input
-  task.frames.push(Frame { routine, script: script_index, base })
+  task.frames.push(Frame { routine, script: script_index, base, first_lock: task.held.size })
 }
 
 fn Kernel.leave(edit self, index: Size, result: Int) {
@@ -38,15 +40,16 @@ fn Kernel.leave(edit self, index: Size, result: Int) {
 }
 
 fn Kernel.handle_fault(edit self, index: Size, fault: Fault) {
-  frame = @tasks[index].frames[@tasks[index].frames.size - 1]
+  frame = @tasks[index].frame()
   failure = Failure { routine: @routines[frame.routine].name, line: @line_of(frame), fault }
   @report(index, :failed(failure))
   @unwind(index, 0)
   @tasks[index].state = :ended
 }
 
-// Removes the frame at this depth and all that it has called.
+// Removes the frame at this depth and all that it has called, and releases their locks.
 fn Kernel.unwind(edit self, index: Size, depth: Size) {
+  @release_from(index, @tasks[index].frames[depth].first_lock)
   edit task = @tasks[index]
   task.slots.truncate(task.frames[depth].base)
   task.frames.truncate(depth)

@@ -2,9 +2,9 @@ import ./script
 
 fn run(source: Str, input: Int = 0, budget: Size = 100) -> Stop {
   compiled = script.compile(source)
-  var slots = copy compiled.frame
+  var slots = copy compiled.frame, memory = Memory {}
   slots[script.input_slot] = input
-  execute(compiled.code, 0, edit slots, budget)
+  execute(compiled.code, 0, edit slots, edit memory, Limits { task: 0, ticks: budget })
 }
 
 fn outcome(expression: Str) -> Trap { run("x = {expression}\nreturn x").trap }

@@ -1,8 +1,11 @@
 // Gives the tasks turns, in the order in which they were started.
+//
+// A task that's waiting for a lock lends its turn to the holder. So the holder gets a fair chance
+// to finish, and the waiter carries on as soon as it has.
 part of evict
 
 // A new task has the routine that it will call, and the input for it.
-type State = new(u32, Int) | ready | ended
+type State = new(u32, Int) | ready | waiting(u32) | ended
 
 type Task {
   id: TaskId = 0,
@@ -10,14 +13,27 @@ type Task {
   frames: List<Frame> = [],
   // The frames' slots, end to end.
   slots: List<Int> = [],
+  // The regions whose locks it holds, in the order in which it took them.
+  held: List<u32> = [],
 }
+
+fn Task.frame(self) -> edit Frame { @frames[@frames.size - 1] }
+
+fn Task.complete_instruction(edit self) { @frame().position += 1 }
 
 // Runs one task until it needs the kernel or its turn is over, and returns the ticks that passed.
 fn Kernel.run_slice(edit self, limit: Size) -> Size {
-  ticks = @run_task(@turns[0], min(limit, @turn_left))
+  ticks = @run_task(@runner_for(@turns[0]), min(limit, @turn_left))
   @turn_left -= ticks
   if @turn_left == 0 or @tasks[@turns[0]].state is :ended { @pass_turn() }
   ticks
+}
+
+// Returns the task that will use this one's turn.
+fn Kernel.runner_for(self, index: Size) -> Size {
+  var runner = index
+  while @blocker_of(runner) is some(holder) { runner = holder }
+  runner
 }
 
 // Moves on to the next task, and recycles those that have ended as they come up.
@@ -43,13 +59,16 @@ fn Kernel.run_task(edit self, index: Size, budget: Size) -> Size {
   edit task = @tasks[index]
   edit frame = task.frames[task.frames.size - 1]
   code = @scripts[frame.script].code
-  stop = machine.execute(code, frame.position, edit task.slots[frame.base..], budget)
+  limits = machine.Limits { task: index, ticks: budget }
+  stop = machine.execute(code, frame.position, edit task.slots[frame.base..], edit @memory, limits)
   frame.position = stop.position
   @now += stop.ticks
 
   match stop.trap {
     :out_of_ticks => {}
     :fault(fault) => @handle_fault(index, fault)
+    :lock(region) => @lock(index, region)
+    :unlock(region) => @unlock(index, region)
     :call(call) => {
       frame.result_slot = call.to
       @enter(index, call.routine, task.slots[frame.base + call.input])

@@ -10,6 +10,7 @@ pub const input_slot: Slot = 0
 
 pub data Operands { to: Slot, left: Slot, right: Slot }
 pub data Branch { left: Slot, right: Slot, target: u32 }
+pub data Access { region: u32, index: Slot, value: Slot }
 pub data Call { to: Slot, routine: u32, input: Slot }
 
 pub type Instruction =
@@ -24,6 +25,10 @@ pub type Instruction =
   | jump_if_unequal(Branch)
   | jump_if_less(Branch)
   | jump_if_at_most(Branch)
+  | load(Access)
+  | store(Access)
+  | lock(u32)
+  | unlock(u32)
   | call(Call)
   | finish(Slot)
 
@@ -36,7 +41,7 @@ pub data Script {
 }
 
 // What a script can refer to in its kernel.
-pub data Names { routines: Map<Text, u32> = Map() }
+pub data Names { routines: Map<Text, u32> = Map(), regions: Map<Text, u32> = Map() }
 
 pub type Mistake =
   | bad_statement
@@ -45,6 +50,7 @@ pub type Mistake =
   | unknown_label(Text)
   | repeated_label(Text)
   | unknown_routine(Text)
+  | unknown_region(Text)
   | too_long
 
 pub data BadScript { line: Size, mistake: Mistake }
@@ -58,6 +64,7 @@ BadScript is Shown {
       :unknown_label(word) => "there's no label {word}"
       :repeated_label(word) => "there's already a label {word}"
       :unknown_routine(word) => "no routine called {word} has been added yet"
+      :unknown_region(word) => "no region called {word} has been added yet"
       :too_long => "a script can't have over 2^32 statements, variables or constants"
     }
 
@@ -66,7 +73,7 @@ BadScript is Shown {
 }
 
 // A variable with one of these names would make a statement ambiguous.
-const keywords: List<Text> = ["call"]
+const keywords: List<Text> = ["call", "load", "store"]
 
 data Statement { line: Size, words: List<Str> }
 
@@ -117,6 +124,14 @@ fn Compiler.instruction(edit self, words: [Str], names: Names) -> Instruction fa
     ["if", left, test, right, "goto", label] => {
       branch(test, Branch { left: @value(left), right: @value(right), target: @label(label) })
     }
+    ["lock", region] => :lock(names.region(region))
+    ["unlock", region] => :unlock(names.region(region))
+    ["store", region, index, value] => {
+      :store(Access { region: names.region(region), index: @value(index), value: @value(value) })
+    }
+    [to, "=", "load", region, index] => {
+      :load(Access { region: names.region(region), index: @value(index), value: @value(to) })
+    }
     [to, "=", "call", name, input] => {
       routine = names.routines.get(name) else fail :unknown_routine(name)
       :call(Call { to: @value(to), routine, input: @value(input) })
@@ -127,6 +142,10 @@ fn Compiler.instruction(edit self, words: [Str], names: Names) -> Instruction fa
     }
     else => fail :bad_statement
   }
+}
+
+fn Names.region(self, name: Str) -> u32 fails Mistake {
+  @regions.get(name) else fail :unknown_region(name)
 }
 
 fn arithmetic(sign: Str, operands: Operands) -> Instruction fails Mistake {

@@ -13,3 +13,6 @@ pub fn finish(edit kernel: Kernel) -> List<Text> {
   if not kernel.is_idle() { panic("a task is stuck") }
   events.map(event => "{event}")
 }
+
+// Statements that take twice as many ticks as the count, plus one.
+pub fn pause(count: Int) -> Text { "n = {count}; pause:; n = n - 1; if n > 0 goto pause" }

@@ -1,0 +1,56 @@
+// Takes and releases locks, and keeps each task's record of those that it holds.
+part of evict
+
+fn Kernel.lock(edit self, index: Size, region: u32) {
+  holder = @memory.areas[region].lock.holder
+  if holder == index {
+    @tasks[index].complete_instruction()
+  } else if holder is some(other) and @is_waiting_on(other, index) {
+    @handle_fault(index, :deadlock)
+  } else if @memory.areas[region].lock.acquire(index) {
+    @tasks[index].receive_lock(region)
+  } else {
+    @tasks[index].state = :waiting(region)
+  }
+}
+
+fn Task.receive_lock(edit self, region: u32) {
+  @state = :ready
+  @held.push(region)
+  @complete_instruction()
+}
+
+// Whether a task can't go on until the target does.
+fn Kernel.is_waiting_on(self, index: Size, target: Size) -> Bool {
+  var at = index
+  while at != target { at = @blocker_of(at) else return false }
+  true
+}
+
+// Returns the task that has the lock that this one is waiting for.
+fn Kernel.blocker_of(self, index: Size) -> Size? {
+  :waiting(region) = @tasks[index].state else return none
+  @memory.areas[region].lock.holder
+}
+
+fn Kernel.unlock(edit self, index: Size, region: u32) {
+  edit task = @tasks[index]
+  position = task.held.find_last(region) else return @handle_fault(index, :not_locked)
+  task.complete_instruction()
+
+  // A callee can't release a lock that its caller is relying on.
+  if position >= task.frame().first_lock {
+    task.held.remove(position)
+    @release(region)
+  }
+}
+
+// Releases the locks in a task's record from this position on.
+fn Kernel.release_from(edit self, index: Size, first_lock: Size) {
+  for position in first_lock..@tasks[index].held.size { @release(@tasks[index].held[position]) }
+  @tasks[index].held.truncate(first_lock)
+}
+
+fn Kernel.release(edit self, region: u32) {
+  if @memory.areas[region].lock.release() is some(next) { @tasks[next].receive_lock(region) }
+}
