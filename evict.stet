@@ -5,11 +5,12 @@
 
 pub module
 
-part kernel/calls, kernel/events, kernel/locking, kernel/scheduler
+part kernel/add_ons, kernel/calls, kernel/events, kernel/locking, kernel/scheduler
 
 import ./kernel/machine
 import ./kernel/memory { Memory }
 import ./kernel/script { Names, Script }
+import ./kernel/undo { UndoLog }
 
 pub type BadScript = script.BadScript
 pub type Mistake = script.Mistake
@@ -20,6 +21,14 @@ pub type Ticks = Size where it >= 1
 pub data Settings {
   // How long a task runs before the next one has its turn.
   turn: Ticks = 10,
+}
+
+// What one call of an add-on may use, including all that it calls.
+pub data Allowance {
+  // Instructions. Time spent waiting for a lock or a turn doesn't count.
+  ticks: Ticks = 1000,
+  // Entries in the undo log. Each store takes one.
+  changes: Size = 64,
 }
 
 // Use a Region or a Routine only with the kernel that it came from.
@@ -41,7 +50,7 @@ BadName is Shown {
   }
 }
 
-type RoutineEntry { name: Text, built_in: Size }
+type RoutineEntry { name: Text, built_in: Size, add_on: Size? = none }
 
 pub type Kernel {
   settings: Settings,
@@ -49,6 +58,8 @@ pub type Kernel {
   memory: Memory = Memory {},
   scripts: List<Script> = [],
   routines: List<RoutineEntry> = [],
+  // An add-on stays here when it's replaced, since a task may still be running it.
+  add_ons: List<AddOn> = [],
   // A task's place in this list is reused, with its memory, once the task has ended.
   tasks: List<Task> = [],
   spare_tasks: List<Size> = [],
@@ -82,6 +93,36 @@ pub fn Kernel.add_routine(edit self, name: Str, built_in: Str) -> Routine
   Routine { index }
 }
 
+// Has later calls of a routine run this script, in place of the built-in one or an earlier add-on.
+pub fn Kernel.install(
+  edit self,
+  routine: Routine,
+  name: Str,
+  source: Str,
+  allowance: Allowance = Allowance {},
+) fails BadScript {
+  require routine.index < @routines.size
+
+  @add_ons.push(AddOn { name, script: @add_script(source), allowance })
+  @routines[routine.index].add_on = @add_ons.size - 1
+}
+
+// Has later calls of a routine run its built-in script.
+pub fn Kernel.uninstall(edit self, routine: Routine) { @routines[routine.index].add_on = none }
+
+// Gives a routine's add-on, if it has one, another chance.
+pub fn Kernel.enable(edit self, routine: Routine) {
+  if @routines[routine.index].add_on is some(add_on) { @add_ons[add_on].is_disabled = false }
+}
+
+// Returns the names of the add-ons that are installed but disabled, in the order of their routines.
+pub fn Kernel.disabled_add_ons(self) -> List<Text> {
+  @routines.filter_map(routine => {
+    add_on = @add_ons[try routine.add_on]
+    if add_on.is_disabled { add_on.name } else { none }
+  })
+}
+
 // Starts a task that calls a routine. It runs during later calls of run.
 pub fn Kernel.start(edit self, routine: Routine, input: Int) -> ignorable TaskId {
   require routine.index < @routines.size
@@ -110,16 +151,22 @@ pub fn Kernel.run(edit self, ticks: Size) -> List<Event> {
 // Whether every task has ended.
 pub fn Kernel.is_idle(self) -> Bool { @turns.is_empty() }
 
-// Returns a word of a region, or none if the index is out of bounds.
+// Returns a word of a region, or none if the index is out of bounds. It leaves out any change that
+// may still be undone, so it's safe to act on at any time.
 pub fn Kernel.word(self, region: Region, index: Int) -> Int? {
   area = @memory.areas[region.index]
   if not 0 <= index < area.size { return none }
-  @memory.words[area.base + index]
+  @committed_word(region, area.base + index)
 }
 
 // Returns the task that holds a region's lock.
 pub fn Kernel.holder(self, region: Region) -> TaskId? {
   @tasks[try @memory.areas[region.index].lock.holder].id
+}
+
+fn Kernel.committed_word(self, region: Region, address: Size) -> Int {
+  holder = @memory.areas[region.index].lock.holder else return @memory.words[address]
+  @tasks[holder].undo.committed_value(@memory.words, address)
 }
 
 fn Kernel.add_script(edit self, source: Str) -> Size {

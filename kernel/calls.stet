@@ -15,7 +15,12 @@ type Frame {
 }
 
 fn Kernel.enter(edit self, index: Size, routine: u32, input: Int) {
-  @push_frame(index, routine, @routines[routine].built_in, input)
+  if @add_on_for(index, routine) is some(add_on) {
+    @begin(index, add_on, input)
+    @push_frame(index, routine, @add_ons[add_on].script, input)
+  } else {
+    @push_frame(index, routine, @routines[routine].built_in, input)
+  }
 }
 
 fn Kernel.push_frame(edit self, index: Size, routine: u32, script_index: Size, input: Int) {
@@ -28,6 +33,7 @@ fn Kernel.push_frame(edit self, index: Size, routine: u32, script_index: Size, i
 
 fn Kernel.leave(edit self, index: Size, result: Int) {
   depth = @tasks[index].frames.size - 1
+  if @tasks[index].transactions.last()?.depth == depth { @commit(index) }
   @unwind(index, depth)
   edit task = @tasks[index]
   if edit task.frames.last() is some(caller) {
@@ -39,7 +45,11 @@ fn Kernel.leave(edit self, index: Size, result: Int) {
   }
 }
 
+// An add-on answers for a fault in a built-in script that it called, since it chose the input.
 fn Kernel.handle_fault(edit self, index: Size, fault: Fault) {
+  nesting = @tasks[index].transactions.size
+  if nesting > 0 { return @abort(index, nesting - 1, :fault(fault)) }
+
   frame = @tasks[index].frame()
   failure = Failure { routine: @routines[frame.routine].name, line: @line_of(frame), fault }
   @report(index, :failed(failure))

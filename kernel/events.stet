@@ -4,15 +4,44 @@ part of evict
 // Something that happened to a task, when the kernel's clock read at.
 pub data Event { at: Int, task: TaskId, what: Outcome }
 
-pub type Outcome = finished(Int) | failed(Failure)
+pub type Outcome = finished(Int) | aborted(Abort) | failed(Failure)
 
-// A built-in script faulted, so its task has ended.
+// An add-on's changes were undone. Its task carries on with a built-in script.
+pub data Abort {
+  add_on: Text,
+  routine: Text,
+  // The line of the add-on's script that it had reached.
+  line: Size,
+  reason: Reason,
+}
+
+pub type Reason = fault(Fault) | out_of_ticks | undo_log_full | caller_aborted
+
+// Whether an abort for this reason is the add-on's own doing, and so disables it.
+pub fn Reason.disables(self) -> Bool { self is not :caller_aborted }
+
+Reason is Shown {
+  fn text(self) -> Text {
+    match self {
+      :fault(fault) => "{fault}"
+      :out_of_ticks => "it ran out of ticks"
+      :undo_log_full => "its undo log was full"
+      :caller_aborted => "the add-on that called it was aborted"
+    }
+  }
+}
+
+// A built-in script faulted outside any add-on, so its task has ended.
 pub data Failure { routine: Text, line: Size, fault: Fault }
 
 Event is Shown {
   fn text(self) -> Text {
     what = match @what {
       :finished(result) => "finished with {result}"
+      :aborted(abort) => {
+        verb = if abort.reason.disables() { "aborted and disabled" } else { "aborted" }
+        "{verb} {abort.add_on} in {abort.routine}, line {abort.line}: {abort.reason}"
+      }
       :failed(failure) => "failed in {failure.routine}, line {failure.line}: {failure.fault}"
     }
 
@@ -22,4 +51,17 @@ Event is Shown {
 
 fn Kernel.report(edit self, task: Size, take what: Outcome) {
   @events.push(Event { at: @now, task: @tasks[task].id, what })
+}
+
+fn Kernel.report_abort(edit self, index: Size, level: Size, take reason: Reason) {
+  transaction = @tasks[index].transactions[level]
+  frame = @tasks[index].frames[transaction.depth]
+  abort = Abort {
+    add_on: @add_ons[transaction.add_on].name,
+    routine: @routines[frame.routine].name,
+    line: @line_of(frame),
+    reason,
+  }
+
+  @report(index, :aborted(abort))
 }

@@ -25,3 +25,5 @@ pub fn Lock.release(edit self) -> Size? {
   @holder = @waiters.pop_front()
   @holder
 }
+
+pub fn Lock.stop_waiting(edit self, task: Size) { @waiters.retain(waiter => waiter != task) }

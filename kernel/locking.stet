@@ -39,18 +39,35 @@ fn Kernel.unlock(edit self, index: Size, region: u32) {
   task.complete_instruction()
 
   // A callee can't release a lock that its caller is relying on.
-  if position >= task.frame().first_lock {
+  if position >= task.frame().first_lock and @memory.areas[region].pinned_by is none {
     task.held.remove(position)
     @release(region)
   }
 }
 
-// Releases the locks in a task's record from this position on.
+// Releases the locks in a task's record from this position on. Those that are pinned stay in the
+// record, where they now belong to the caller.
 fn Kernel.release_from(edit self, index: Size, first_lock: Size) {
-  for position in first_lock..@tasks[index].held.size { @release(@tasks[index].held[position]) }
-  @tasks[index].held.truncate(first_lock)
+  var kept = first_lock
+  for position in first_lock..@tasks[index].held.size {
+    region = @tasks[index].held[position]
+    if @memory.areas[region].pinned_by is none {
+      @release(region)
+    } else {
+      @tasks[index].held[kept] = region
+      kept += 1
+    }
+  }
+
+  @tasks[index].held.truncate(kept)
 }
 
 fn Kernel.release(edit self, region: u32) {
   if @memory.areas[region].lock.release() is some(next) { @tasks[next].receive_lock(region) }
+}
+
+fn Kernel.stop_waiting(edit self, index: Size) {
+  :waiting(region) = @tasks[index].state else return
+  @memory.areas[region].lock.stop_waiting(index)
+  @tasks[index].state = :ready
 }

@@ -1,6 +1,7 @@
 // The interpreter's inner loop. It runs one frame until it needs the kernel or its ticks are spent.
 import ./memory { Area, Memory }
 import ./script { Call, Instruction }
+import ./undo { UndoLog }
 
 pub type Fault = overflow | division_by_zero | not_locked | out_of_bounds | deadlock
 
@@ -17,20 +18,29 @@ Fault is Shown {
 }
 
 // Why the interpreter stopped.
-pub type Trap = out_of_ticks | fault(Fault) | lock(u32) | unlock(u32) | call(Call) | finish(Int)
+pub type Trap =
+  | out_of_ticks
+  | log_full
+  | fault(Fault)
+  | lock(u32)
+  | unlock(u32)
+  | call(Call)
+  | finish(Int)
 
 // Unless the ticks ran out, position is that of the instruction that trapped, and its tick is
 // counted.
 pub data Stop { trap: Trap, position: Size, ticks: Size }
 
-// The task that's running, and for how many ticks it may.
-pub data Limits { task: Size, ticks: Size }
+// The task that's running, and for how many ticks it may. Outside an add-on, it has no limit on its
+// undo log, and logs nothing.
+pub data Limits { task: Size, ticks: Size, undo_entries: Int? = none }
 
 pub fn execute(
   code: [Instruction],
   start: Size,
   edit slots: [Int],
   edit memory: Memory,
+  edit undo: UndoLog,
   limits: Limits,
 ) -> Stop {
   var position = start, ticks: Size = 0, trap = Trap.out_of_ticks
@@ -86,7 +96,11 @@ pub fn execute(
           break
         }
 
-        memory.words[address] = slots[access.value]
+        value = slots[access.value]
+        if not memory.write(access.region, address, value, edit undo, limits.undo_entries) {
+          trap = :log_full
+          break
+        }
       }
       :lock(region) => {
         trap = :lock(region)

@@ -2,9 +2,9 @@ import ./script
 
 fn run(source: Str, input: Int = 0, budget: Size = 100) -> Stop {
   compiled = script.compile(source)
-  var slots = copy compiled.frame, memory = Memory {}
+  var slots = copy compiled.frame, memory = Memory {}, undo = UndoLog()
   slots[script.input_slot] = input
-  execute(compiled.code, 0, edit slots, edit memory, Limits { task: 0, ticks: budget })
+  execute(compiled.code, 0, edit slots, edit memory, edit undo, Limits { task: 0, ticks: budget })
 }
 
 fn outcome(expression: Str) -> Trap { run("x = {expression}\nreturn x").trap }

@@ -1,11 +1,50 @@
 // Kernel data, which is one list of words that's divided into regions. Each region has a lock.
 import ./lock { Lock }
+import ./undo { UndoLog }
 
-pub data Area { name: Text, base: Size, size: Size, lock: Lock }
+pub data Area {
+  name: Text,
+  base: Size,
+  size: Size,
+  lock: Lock,
+  // The first entry for this region in its holder's undo log. While there is one, the lock is
+  // pinned: if it were released, a rollback could overwrite another task's work.
+  pinned_by: Size? = none,
+}
 
 pub data Memory { words: List<Int> = [], areas: List<Area> = [] }
 
 pub fn Memory.add_area(edit self, name: Str, contents: [Int]) {
   @areas.push(Area { name, base: @words.size, size: contents.size, lock: Lock() })
   @words.extend(contents)
+}
+
+// Changes a word under a region's lock. With a limit, the change is logged, and if the log is that
+// large already, it isn't made and the result is false.
+pub inline fn Memory.write(
+  edit self,
+  region: u32,
+  address: Size,
+  value: Int,
+  edit undo: UndoLog,
+  limit: Int?,
+) -> Bool {
+  max_entries = limit else {
+    @words[address] = value
+    return true
+  }
+
+  entry = undo.size()
+  if not undo.write(edit @words, address, value, max_entries) { return false }
+  edit area = @areas[region]
+  if area.pinned_by is none { area.pinned_by = entry }
+  true
+}
+
+// Unpins those of a task's locks that were pinned by entries which have left its log.
+pub fn Memory.unpin(edit self, held: [u32], undo_size: Size) {
+  for region in held {
+    edit area = @areas[region]
+    if area.pinned_by is some(entry) and entry >= undo_size { area.pinned_by = none }
+  }
 }

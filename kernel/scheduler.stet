@@ -15,6 +15,11 @@ type Task {
   slots: List<Int> = [],
   // The regions whose locks it holds, in the order in which it took them.
   held: List<u32> = [],
+  // The add-ons that it's inside, outermost first.
+  transactions: List<Transaction> = [],
+  undo: UndoLog = UndoLog(),
+  // Only differences in this count matter, so it carries on when the Task is reused.
+  ticks_used: Int = 0,
 }
 
 fn Task.frame(self) -> edit Frame { @frames[@frames.size - 1] }
@@ -57,15 +62,29 @@ fn Kernel.run_task(edit self, index: Size, budget: Size) -> Size {
   }
 
   edit task = @tasks[index]
+  limits = machine.Limits {
+    task: index,
+    ticks: min(budget, task.ticks_left() else budget),
+    undo_entries: task.undo_limit(),
+  }
+
   edit frame = task.frames[task.frames.size - 1]
-  code = @scripts[frame.script].code
-  limits = machine.Limits { task: index, ticks: budget }
-  stop = machine.execute(code, frame.position, edit task.slots[frame.base..], edit @memory, limits)
+  stop = machine.execute(
+    @scripts[frame.script].code,
+    frame.position,
+    edit task.slots[frame.base..],
+    edit @memory,
+    edit task.undo,
+    limits,
+  )
+
   frame.position = stop.position
+  task.ticks_used += stop.ticks
   @now += stop.ticks
 
   match stop.trap {
     :out_of_ticks => {}
+    :log_full => @abort_for_full_log(index)
     :fault(fault) => @handle_fault(index, fault)
     :lock(region) => @lock(index, region)
     :unlock(region) => @unlock(index, region)
@@ -76,5 +95,6 @@ fn Kernel.run_task(edit self, index: Size, budget: Size) -> Size {
     :finish(result) => @leave(index, result)
   }
 
+  @abort_if_out_of_ticks(index)
   stop.ticks
 }

@@ -1,10 +1,23 @@
-import evict { Kernel, Routine }
+import evict { Allowance, Kernel, Routine }
 
 // A script is written on one line here, with semicolons for its line breaks.
 pub fn lines(script: Str) -> Text { script.replace("; ", "\n") }
 
 pub fn routine(edit kernel: Kernel, name: Str, script: Str) -> Routine {
   kernel.add_routine(name, lines(script))
+}
+
+// Adds a routine with an add-on, whose name is the routine's with a + after it.
+pub fn extended(
+  edit kernel: Kernel,
+  name: Str,
+  built_in: Str,
+  add_on: Str,
+  allowance: Allowance = Allowance {},
+) -> Routine {
+  added = routine(edit kernel, name, built_in)
+  kernel.install(added, "{name}+", lines(add_on), allowance)
+  added
 }
 
 // Runs every task to its end, and returns the events as a user would print them.

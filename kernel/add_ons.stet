@@ -1,0 +1,111 @@
+// Runs each call of an add-on as a transaction, and aborts it if it goes wrong.
+//
+// Only the outermost add-on in a task commits. When a nested one returns, its changes stay in the
+// log and the locks that cover them pass to its caller, so that the caller's abort can still undo
+// them.
+part of evict
+
+type AddOn { name: Text, script: Size, allowance: Allowance, is_disabled: Bool = false }
+
+// A limit on one of a task's counts. An add-on is bound by its callers' limits as well as its own.
+data Quota { own: Int, tightest: Int }
+
+fn quota(own: Int, outer: Quota?) -> Quota {
+  Quota { own, tightest: min(own, outer?.tightest else own) }
+}
+
+type Transaction {
+  add_on: Size,
+  // The position of its frame in the task's stack.
+  depth: Size,
+  // The script can overwrite its input, and the built-in one may still need it.
+  input: Int,
+  undo_mark: Size,
+  ticks: Quota,
+  changes: Quota,
+}
+
+// Returns the add-on that should handle a task's call, if any should. An add-on that calls its own
+// routine gets the built-in script, which also keeps add-ons from recursing.
+fn Kernel.add_on_for(self, index: Size, routine: u32) -> Size? {
+  add_on = try @routines[routine].add_on
+  task = @tasks[index]
+  is_running = task.transactions.any(outer => task.frames[outer.depth].routine == routine)
+  if is_running or @add_ons[add_on].is_disabled { none } else { add_on }
+}
+
+fn Kernel.begin(edit self, index: Size, add_on: Size, input: Int) {
+  edit task = @tasks[index]
+  allowance = @add_ons[add_on].allowance
+  outer = task.transactions.last()
+  transaction = Transaction {
+    add_on,
+    depth: task.frames.size,
+    input,
+    undo_mark: task.undo.size(),
+    ticks: quota(task.ticks_used + allowance.ticks, outer?.ticks),
+    changes: quota(task.undo.size() + allowance.changes, outer?.changes),
+  }
+
+  task.transactions.push(transaction)
+}
+
+fn Kernel.commit(edit self, index: Size) {
+  edit task = @tasks[index]
+  task.transactions.pop()
+  if task.transactions.is_empty() {
+    task.undo.commit()
+    @memory.unpin(task.held, 0)
+  }
+}
+
+// Aborts the task's add-on at this level of nesting, along with those that it has called, and
+// starts the built-in script in its place.
+fn Kernel.abort(edit self, index: Size, level: Size, take reason: Reason) {
+  for inner in reverse level + 1..@tasks[index].transactions.size {
+    @report_abort(index, inner, :caller_aborted)
+  }
+
+  edit task = @tasks[index]
+  transaction = task.transactions[level]
+  routine = task.frames[transaction.depth].routine
+  if reason.disables() { @add_ons[transaction.add_on].is_disabled = true }
+  @report_abort(index, level, reason)
+
+  // The data has to be restored before its locks are released.
+  @roll_back(index, level)
+  @stop_waiting(index)
+  @unwind(index, transaction.depth)
+  @push_frame(index, routine, @routines[routine].built_in, transaction.input)
+}
+
+fn Kernel.roll_back(edit self, index: Size, level: Size) {
+  edit task = @tasks[index]
+  transaction = task.transactions[level]
+  task.undo.roll_back(edit @memory.words, transaction.undo_mark)
+  @memory.unpin(task.held, transaction.undo_mark)
+  task.transactions.truncate(level)
+}
+
+// The innermost add-on that has no room goes first, since undoing it may give its callers enough.
+fn Kernel.abort_for_full_log(edit self, index: Size) {
+  task = @tasks[index]
+  level = task.transactions.find_last_where(each => task.undo.size() >= each.changes.own)
+    else panic("the tightest quota is some add-on's own")
+  @abort(index, level, :undo_log_full)
+}
+
+fn Kernel.abort_if_out_of_ticks(edit self, index: Size) {
+  while @tasks[index].ticks_left() == 0 {
+    task = @tasks[index]
+    level = task.transactions.find_last_where(each => task.ticks_used >= each.ticks.own)
+      else panic("the tightest quota is some add-on's own")
+    @abort(index, level, :out_of_ticks)
+  }
+}
+
+// Returns none if the task isn't inside an add-on.
+fn Task.ticks_left(self) -> Int? { (try @transactions.last()).ticks.tightest - @ticks_used }
+
+// The size that the task's undo log may reach, or none if it isn't inside an add-on.
+fn Task.undo_limit(self) -> Int? { (try @transactions.last()).changes.tightest }
