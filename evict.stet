@@ -5,7 +5,9 @@
 
 pub module
 
-part kernel/add_ons, kernel/calls, kernel/events, kernel/locking, kernel/scheduler
+part kernel/add_ons, kernel/calls, kernel/events, kernel/locking, kernel/scheduler, kernel/watchdog
+
+import bitset { BitSet }
 
 import ./kernel/machine
 import ./kernel/memory { Memory }
@@ -67,6 +69,9 @@ pub type Kernel {
   // The first task here has the turn.
   turns: Deque<Size> = Deque(),
   turn_left: Size,
+  // The regions whose locks may have waiters, and when to look at them next.
+  watched: BitSet = BitSet(),
+  next_check: Int = Int.max_value(),
   events: List<Event> = [],
   pub readonly now: Int = 0,
 }
@@ -75,10 +80,12 @@ pub fn Kernel.new(settings: Settings = Settings {}) -> Kernel {
   Kernel { settings, turn_left: settings.turn }
 }
 
-// Adds some words of kernel data, with a lock that a script has to hold to use them.
-pub fn Kernel.add_region(edit self, name: Str, contents: [Int]) -> Region fails BadName {
+// Adds some words of kernel data, with a lock that a script has to hold to use them. An add-on may
+// keep other tasks waiting for that lock for up to time_limit ticks.
+pub fn Kernel.add_region(edit self, name: Str, contents: [Int], time_limit: Ticks) -> Region
+    fails BadName {
   index = next_index(@names.regions, name)
-  @memory.add_area(name, contents)
+  @memory.add_area(name, contents, time_limit)
   @names.regions[name] = index
   Region { index }
 }

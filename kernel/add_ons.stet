@@ -20,6 +20,7 @@ type Transaction {
   depth: Size,
   // The script can overwrite its input, and the built-in one may still need it.
   input: Int,
+  began: Int,
   undo_mark: Size,
   ticks: Quota,
   changes: Quota,
@@ -42,6 +43,7 @@ fn Kernel.begin(edit self, index: Size, add_on: Size, input: Int) {
     add_on,
     depth: task.frames.size,
     input,
+    began: @now,
     undo_mark: task.undo.size(),
     ticks: quota(task.ticks_used + allowance.ticks, outer?.ticks),
     changes: quota(task.undo.size() + allowance.changes, outer?.changes),
@@ -62,6 +64,17 @@ fn Kernel.commit(edit self, index: Size) {
 // Aborts the task's add-on at this level of nesting, along with those that it has called, and
 // starts the built-in script in its place.
 fn Kernel.abort(edit self, index: Size, level: Size, take reason: Reason) {
+  // Wherever it comes from, an abort for hogging is of a task that holds the lock which it names,
+  // and that has had a waiter for the lock's whole time limit.
+  proved require if reason is :hogged_lock(name) {
+    any area in @memory.areas {
+      area.name == name
+        and area.lock.holder == index
+        and area.lock.has_waiter()
+        and @now - area.lock.contended_since >= area.lock.time_limit
+    }
+  }
+
   for inner in reverse level + 1..@tasks[index].transactions.size {
     @report_abort(index, inner, :caller_aborted)
   }

@@ -15,7 +15,7 @@ pub data Abort {
   reason: Reason,
 }
 
-pub type Reason = fault(Fault) | out_of_ticks | undo_log_full | caller_aborted
+pub type Reason = fault(Fault) | out_of_ticks | undo_log_full | hogged_lock(Text) | caller_aborted
 
 // Whether an abort for this reason is the add-on's own doing, and so disables it.
 pub fn Reason.disables(self) -> Bool { self is not :caller_aborted }
@@ -26,6 +26,7 @@ Reason is Shown {
       :fault(fault) => "{fault}"
       :out_of_ticks => "it ran out of ticks"
       :undo_log_full => "its undo log was full"
+      :hogged_lock(region) => "it kept a task waiting too long for {region}"
       :caller_aborted => "the add-on that called it was aborted"
     }
   }

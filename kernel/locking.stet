@@ -5,12 +5,13 @@ fn Kernel.lock(edit self, index: Size, region: u32) {
   holder = @memory.areas[region].lock.holder
   if holder == index {
     @tasks[index].complete_instruction()
-  } else if holder is some(other) and @is_waiting_on(other, index) {
+  } else if holder is some(other) and @is_lasting_deadlock(index, other) {
     @handle_fault(index, :deadlock)
-  } else if @memory.areas[region].lock.acquire(index) {
+  } else if @memory.areas[region].lock.acquire(index, @now) {
     @tasks[index].receive_lock(region)
   } else {
     @tasks[index].state = :waiting(region)
+    @watch(region)
   }
 }
 
@@ -20,11 +21,16 @@ fn Task.receive_lock(edit self, region: u32) {
   @complete_instruction()
 }
 
-// Whether a task can't go on until the target does.
-fn Kernel.is_waiting_on(self, index: Size, target: Size) -> Bool {
-  var at = index
-  while at != target { at = @blocker_of(at) else return false }
-  true
+// Whether waiting for the holder would complete a cycle that has no add-on in it. A time limit
+// breaks any other cycle, at an add-on's expense and not a built-in script's.
+fn Kernel.is_lasting_deadlock(self, index: Size, holder: Size) -> Bool {
+  var at = holder
+  while @tasks[at].transactions.is_empty() {
+    if at == index { return true }
+    at = @blocker_of(at) else return false
+  }
+
+  false
 }
 
 // Returns the task that has the lock that this one is waiting for.
@@ -63,7 +69,7 @@ fn Kernel.release_from(edit self, index: Size, first_lock: Size) {
 }
 
 fn Kernel.release(edit self, region: u32) {
-  if @memory.areas[region].lock.release() is some(next) { @tasks[next].receive_lock(region) }
+  if @memory.areas[region].lock.release(@now) is some(next) { @tasks[next].receive_lock(region) }
 }
 
 fn Kernel.stop_waiting(edit self, index: Size) {

@@ -14,8 +14,8 @@ pub data Area {
 
 pub data Memory { words: List<Int> = [], areas: List<Area> = [] }
 
-pub fn Memory.add_area(edit self, name: Str, contents: [Int]) {
-  @areas.push(Area { name, base: @words.size, size: contents.size, lock: Lock() })
+pub fn Memory.add_area(edit self, name: Str, contents: [Int], time_limit: Size) {
+  @areas.push(Area { name, base: @words.size, size: contents.size, lock: Lock(time_limit) })
   @words.extend(contents)
 }
 

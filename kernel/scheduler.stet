@@ -28,16 +28,31 @@ fn Task.complete_instruction(edit self) { @frame().position += 1 }
 
 // Runs one task until it needs the kernel or its turn is over, and returns the ticks that passed.
 fn Kernel.run_slice(edit self, limit: Size) -> Size {
-  ticks = @run_task(@runner_for(@turns[0]), min(limit, @turn_left))
+  budget = min(min(limit, @turn_left), @next_check - @now)
+  ticks = if @runner_for(@turns[0]) is some(runner) {
+    @run_task(runner, budget)
+  } else {
+    @now += budget
+    budget
+  }
+
+  if @now >= @next_check { @evict_hogs() }
   @turn_left -= ticks
   if @turn_left == 0 or @tasks[@turns[0]].state is :ended { @pass_turn() }
   ticks
 }
 
-// Returns the task that will use this one's turn.
-fn Kernel.runner_for(self, index: Size) -> Size {
-  var runner = index
-  while @blocker_of(runner) is some(holder) { runner = holder }
+// Returns the task that will use this one's turn, or none if it's behind a deadlock that a time
+// limit has yet to break. This is Brent's way of finding a cycle.
+fn Kernel.runner_for(self, index: Size) -> Size? {
+  var runner = index, landmark = index, steps: Size = 0
+  while @blocker_of(runner) is some(holder) {
+    if holder == landmark { return none }
+    runner = holder
+    steps += 1
+    if steps.is_power_of_two() { landmark = holder }
+  }
+
   runner
 }
 

@@ -6,7 +6,7 @@ const spin = "spin:; goto spin"
 
 test "an add-on's changes are seen only once it has returned" {
   var kernel = Kernel()
-  a = kernel.add_region("a", [1])
+  a = kernel.add_region("a", [1], time_limit: 5)
   task = kernel.start(extended(edit kernel, "r", "", "lock a; store a 0 2; unlock a; return 7"), 0)
   expect kernel.run(3).is_empty() and kernel.word(a, 0) == 1 and kernel.holder(a) == task
   expect finish(edit kernel) == ["tick 4: task 1 finished with 7"]
@@ -15,14 +15,14 @@ test "an add-on's changes are seen only once it has returned" {
 
 test "an add-on can release a lock early if it has changed nothing there" {
   var kernel = Kernel()
-  a = kernel.add_region("a", [1])
+  a = kernel.add_region("a", [1], time_limit: 5)
   kernel.start(extended(edit kernel, "r", "", "lock a; x = load a 0; unlock a; return x"), 0)
   expect kernel.run(3).is_empty() and kernel.holder(a) is none
 }
 
 test "after a fault, the built-in script gets the original data and input" {
   var kernel = Kernel()
-  _ = kernel.add_region("a", [30])
+  _ = kernel.add_region("a", [30], time_limit: 5)
   built_in = "lock a; x = load a 0; x = x + input; return x"
   r = extended(edit kernel, "r", built_in, "lock a; store a 0 8; store a 0 9; input = 0; x = 1 / 0")
   kernel.start(r, 4)
@@ -69,7 +69,7 @@ test "an add-on may use all of its allowance, and no more" {
   )
 
   var kernel = Kernel()
-  a = kernel.add_region("a", [1, 2])
+  a = kernel.add_region("a", [1, 2], time_limit: 5)
   script = "lock a; store a 0 8; store a 1 9; return 0"
   kernel.start(extended(edit kernel, "r", "", script, Allowance { ticks, changes }), 0)
   expect finish(edit kernel)[0] == first_event
@@ -79,8 +79,8 @@ test "an add-on may use all of its allowance, and no more" {
 
 test "an abort undoes nested calls that had returned, and releases their locks" {
   var kernel = Kernel()
-  a = kernel.add_region("a", [1])
-  b = kernel.add_region("b", [2])
+  a = kernel.add_region("a", [1], time_limit: 5)
+  b = kernel.add_region("b", [2], time_limit: 5)
   _ = routine(edit kernel, "plain", "lock a; store a 0 8; unlock a")
   _ = extended(edit kernel, "inner", "", "lock b; store b 0 9")
   outer = extended(edit kernel, "outer", "", "x = call plain 0; x = call inner 0; x = 1 / 0")
@@ -93,7 +93,7 @@ test "an abort undoes nested calls that had returned, and releases their locks" 
 
 test "a nested add-on's abort leaves its caller's work alone" {
   var kernel = Kernel()
-  a = kernel.add_region("a", [1])
+  a = kernel.add_region("a", [1], time_limit: 5)
   _ = extended(edit kernel, "inner", "x = load a 0; return x", "store a 0 9; store a 1 9")
   outer = extended(edit kernel, "outer", "", "lock a; store a 0 5; x = call inner 0; return x")
   kernel.start(outer, 0)
@@ -112,7 +112,7 @@ test "an add-on can't get around its allowance by calling another" {
   )
 
   var kernel = Kernel()
-  a = kernel.add_region("a", [1])
+  a = kernel.add_region("a", [1], time_limit: 5)
   _ = extended(edit kernel, "inner", "", "lock a; store a 0 7; store a 0 8; store a 0 9; {spin}")
   kernel.start(extended(edit kernel, "outer", "", "x = call inner 0", allowance), 0)
   events = finish(edit kernel)
@@ -130,7 +130,7 @@ test "an add-on that calls its own routine gets the built-in script" {
 
 test "an add-on that's aborted as it waits leaves the queue" {
   var kernel = Kernel(Settings { turn: 1 })
-  a = kernel.add_region("a", [])
+  a = kernel.add_region("a", [], time_limit: 5)
   kernel.start(routine(edit kernel, "holder", "lock a; x = 0; x = 0"), 0)
   kernel.start(extended(edit kernel, "r", "", "lock a", Allowance { ticks: 1 }), 0)
   expect finish(edit kernel).size == 3 and kernel.holder(a) is none

@@ -4,7 +4,7 @@ import ./helpers { finish, pause, routine }
 
 test "tasks that share a counter lose no update, and get its lock in order" {
   var kernel = Kernel(Settings { turn: each(1, 2, 3) })
-  counter = kernel.add_region("counter", [0])
+  counter = kernel.add_region("counter", [0], time_limit: 5)
   count = routine(
     edit kernel,
     "count",
@@ -27,8 +27,8 @@ test "a script can only use a region that it has locked, and only within its bou
   )
 
   var kernel = Kernel()
-  a = kernel.add_region("a", [1])
-  b = kernel.add_region("b", [2])
+  a = kernel.add_region("a", [1], time_limit: 5)
+  b = kernel.add_region("b", [2], time_limit: 5)
   kernel.start(routine(edit kernel, "bad", script), 0)
   expect finish(edit kernel) == ["tick 2: task 1 failed in bad, line 2: {problem}"]
   expect kernel.word(a, 0) == 1 and kernel.word(b, 0) == 2 and kernel.word(a, 1) is none
@@ -37,7 +37,7 @@ test "a script can only use a region that it has locked, and only within its bou
 
 test "a callee can use its caller's lock, but can't release it" {
   var kernel = Kernel()
-  a = kernel.add_region("a", [0])
+  a = kernel.add_region("a", [0], time_limit: 5)
   _ = routine(edit kernel, "inner", "lock a; store a 0 5; unlock a")
   outer =
     routine(edit kernel, "outer", "lock a; x = call inner 0; x = load a 0; unlock a; return x")
@@ -49,7 +49,7 @@ test "a callee can use its caller's lock, but can't release it" {
 
 test "a waiter lends its turn to the holder" {
   var kernel = Kernel(Settings { turn: 10 })
-  _ = kernel.add_region("a", [])
+  _ = kernel.add_region("a", [], time_limit: 5)
   kernel.start(routine(edit kernel, "holder", "lock a; {pause(5)}"), 0)
   kernel.start(routine(edit kernel, "waiter", "lock a"), 0)
   kernel.start(routine(edit kernel, "bystander", pause(20)), 0)
@@ -62,8 +62,8 @@ test "a waiter lends its turn to the holder" {
 
 test "a deadlock between built-in scripts fails the one that would complete it" {
   var kernel = Kernel(Settings { turn: 1 })
-  _ = kernel.add_region("a", [])
-  _ = kernel.add_region("b", [])
+  _ = kernel.add_region("a", [], time_limit: 5)
+  _ = kernel.add_region("b", [], time_limit: 5)
   kernel.start(routine(edit kernel, "ab", "lock a; lock b"), 0)
   kernel.start(routine(edit kernel, "ba", "lock b; lock a"), 0)
   expect finish(edit kernel) == [

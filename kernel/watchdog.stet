@@ -1,0 +1,49 @@
+// Aborts an add-on that keeps a task waiting for longer than a lock's time limit.
+//
+// The kernel only looks at locks that have had a waiter, and only at next_check, which is never
+// later than the earliest deadline. So a lock that nobody waits for costs nothing here.
+part of evict
+
+// Notes that a task has begun to wait for a region's lock.
+fn Kernel.watch(edit self, region: u32) {
+  @watched.add(region)
+  @next_check = min(@next_check, @now + @memory.areas[region].lock.time_limit)
+}
+
+fn Kernel.evict_hogs(edit self) {
+  @next_check = Int.max_value()
+  var from = 0
+  while @watched.first_from(from) is some(region) {
+    @check_lock(u32(region))
+    from = region + 1
+  }
+}
+
+fn Kernel.check_lock(edit self, region: u32) {
+  if @memory.areas[region].lock.holder is some(holder)
+      and @answerable(holder, region) is some(level) {
+    area = @memory.areas[region]
+    if area.lock.deadline(@tasks[holder].transactions[level].began) is some(deadline) {
+      if deadline > @now {
+        @next_check = min(@next_check, deadline)
+        return
+      }
+
+      @abort(holder, level, :hogged_lock(area.name))
+    }
+  }
+
+  // If somebody is still waiting, no add-on has been in their way yet, so none can be overdue until
+  // a whole time limit from now.
+  if @memory.areas[region].lock.has_waiter() { @watch(region) } else { @watched.remove(region) }
+}
+
+// Returns the level of the add-on that has to go before a task can release a lock. That's the
+// innermost one that was running when the lock was taken, and still is. If a built-in script took
+// the lock outside any add-on, it's the add-on that the script is waiting on.
+fn Kernel.answerable(self, index: Size, region: u32) -> Size? {
+  task = @tasks[index]
+  if task.transactions.is_empty() { return none }
+  position = task.held.find(region) else panic("a task has a record of each lock that it holds")
+  task.transactions.find_last_where(each => task.frames[each.depth].first_lock <= position) else 0
+}

@@ -1,0 +1,112 @@
+import evict { Kernel, Settings }
+
+import ./helpers { extended, finish, pause, routine }
+
+const hog = "lock wheel; store wheel 0 99; spin:; goto spin"
+const steer = "lock wheel; x = load wheel 0; return x"
+const too_long = "it kept a task waiting too long for wheel"
+
+fn kernel_with_wheel(turn: Size = 4) -> Kernel {
+  var kernel = Kernel(Settings { turn })
+  _ = kernel.add_region("wheel", [1], time_limit: 10)
+  kernel
+}
+
+test "an add-on may hold a lock for as long as nobody waits for it" {
+  var kernel = kernel_with_wheel()
+  kernel.start(extended(edit kernel, "slow", "", "lock wheel; {pause(100)}; return 7"), 0)
+  kernel.start(routine(edit kernel, "bystander", pause(100)), 0)
+  expect kernel.run(1000).map(event => event.what) == [:finished(7), :finished(0)]
+}
+
+test "a hog is aborted one time limit after a task begins to wait, whatever the turns are" {
+  var kernel = kernel_with_wheel(each(1, 4, 100))
+  kernel.start(extended(edit kernel, "map", "", hog), 0)
+  expect kernel.run(99).is_empty()
+  kernel.start(routine(edit kernel, "steer", steer), 0)
+
+  // The hog's turn ends at tick 100, and steering asks for the lock in the next.
+  events = finish(edit kernel)
+  expect events[0] == "tick 111: task 1 aborted and disabled map+ in map, line 4: {too_long}"
+  expect events.any(event => event.ends_with("task 2 finished with 1"))
+}
+
+test "an add-on that lets go on the last tick of the limit is spared" {
+  (extra, disabled) = each(("", 0), ("x = 0", 1))
+  var kernel = kernel_with_wheel(turn: 1)
+  kernel.start(extended(edit kernel, "map", "", "lock wheel; {pause(4)}; {extra}; return 0"), 0)
+  kernel.start(routine(edit kernel, "steer", steer), 0)
+  _ = finish(edit kernel)
+  expect kernel.disabled_add_ons().size == disabled
+}
+
+test "a built-in script has no time limit" {
+  var kernel = kernel_with_wheel()
+  kernel.start(routine(edit kernel, "slow", "lock wheel; {pause(100)}"), 0)
+  kernel.start(routine(edit kernel, "steer", steer), 0)
+  expect kernel.run(1000).map(event => event.what) == [:finished(0), :finished(1)]
+}
+
+test "an add-on can't hide behind its built-in caller's lock, nor is it blamed for that caller" {
+  var kernel = kernel_with_wheel()
+  _ = extended(edit kernel, "map", "", hog)
+  kernel.start(routine(edit kernel, "slow", "lock wheel; {pause(20)}; x = call map 0"), 0)
+  kernel.start(routine(edit kernel, "steer", steer), 0)
+
+  // The add-on begins at tick 44.
+  expect finish(edit kernel)[0]
+    == "tick 54: task 1 aborted and disabled map+ in map, line 4: {too_long}"
+}
+
+test "the add-on that's blamed is the one that has the lock now" {
+  (outer, inner, blamed) = each(
+    ("x = call inner 0", hog, "inner+"),
+    ("lock wheel; x = call inner 0", hog, "outer+"),
+    ("x = call inner 0; spin:; goto spin", "lock wheel; store wheel 0 99", "outer+"),
+  )
+
+  var kernel = kernel_with_wheel()
+  _ = extended(edit kernel, "inner", "", inner)
+  kernel.start(extended(edit kernel, "outer", "", outer), 0)
+  kernel.start(routine(edit kernel, "steer", steer), 0)
+  expect finish(edit kernel).any(event => event.ends_with("task 2 finished with 1"))
+  expect kernel.disabled_add_ons() == [blamed]
+}
+
+test "each holder in a queue gets a time limit of its own" {
+  var kernel = kernel_with_wheel()
+  kernel.start(extended(edit kernel, "map", "", hog), 0)
+  kernel.start(extended(edit kernel, "brief", "", "lock wheel; {pause(3)}"), 0)
+  kernel.start(routine(edit kernel, "steer", steer), 0)
+  _ = finish(edit kernel)
+  expect kernel.disabled_add_ons() == ["map+"]
+}
+
+test "a deadlock costs one add-on, and the other survives because its waiter has gone" {
+  var kernel = kernel_with_wheel(turn: 1)
+  _ = kernel.add_region("boom", [], time_limit: 10)
+  kernel.start(extended(edit kernel, "a", "return 1", "lock wheel; lock boom; return 2"), 0)
+  kernel.start(
+    extended(edit kernel, "b", "return 3", "lock boom; lock wheel; {pause(50)}; return 4"),
+    0,
+  )
+  expect finish(edit kernel) == [
+    "tick 13: task 2 aborted and disabled b+ in b, line 2: it kept a task waiting too long for boom",
+    "tick 14: task 2 finished with 3",
+    "tick 15: task 1 finished with 2",
+  ]
+}
+
+test "steering survives a deadlock with an add-on, whichever of them completes it" {
+  var kernel = kernel_with_wheel(turn: 1)
+  _ = kernel.add_region("boom", [], time_limit: 10)
+  var routines = [
+    extended(edit kernel, "map", "", "lock wheel; lock boom"),
+    routine(edit kernel, "steer", "lock boom; {steer}"),
+  ]
+
+  if each(false, true) { routines.reverse() }
+  for started in routines { kernel.start(started, 0) }
+  expect finish(edit kernel).any(event => event.ends_with("finished with 1"))
+  expect kernel.disabled_add_ons() == ["map+"]
+}
