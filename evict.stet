@@ -5,10 +5,17 @@
 
 pub module
 
-part kernel/add_ons, kernel/calls, kernel/events, kernel/locking, kernel/scheduler, kernel/watchdog
+part kernel/add_ons
+part kernel/blocks
+part kernel/calls
+part kernel/events
+part kernel/locking
+part kernel/scheduler
+part kernel/watchdog
 
 import bitset { BitSet }
 
+import ./kernel/heap
 import ./kernel/machine
 import ./kernel/memory { Memory }
 import ./kernel/script { Names, Script }
@@ -23,14 +30,20 @@ pub type Ticks = Size where it >= 1
 pub data Settings {
   // How long a task runs before the next one has its turn.
   turn: Ticks = 10,
+  // The heap that scripts allocate from has this many blocks, of this many words each.
+  blocks: Size = 256,
+  block_words: Size = 8,
 }
 
-// What one call of an add-on may use, including all that it calls.
+// What an add-on may use. The ticks and changes are for each call, and include all that it calls.
 pub data Allowance {
   // Instructions. Time spent waiting for a lock or a turn doesn't count.
   ticks: Ticks = 1000,
-  // Entries in the undo log. Each store takes one.
+  // Entries in the undo log. Each store, allocate and free takes one.
   changes: Size = 64,
+  // Blocks that it has allocated, in any call, and that nobody has freed. So it can't drain the
+  // heap by leaking a little each time.
+  blocks: Size = 8,
 }
 
 // Use a Region or a Routine only with the kernel that it came from.
@@ -57,7 +70,9 @@ type RoutineEntry { name: Text, built_in: Size, add_on: Size? = none }
 pub type Kernel {
   settings: Settings,
   names: Names = Names {},
-  memory: Memory = Memory {},
+  memory: Memory,
+  // For each block in use, the add-on whose allowance it counts against.
+  charged_to: List<Size?>,
   scripts: List<Script> = [],
   routines: List<RoutineEntry> = [],
   // An add-on stays here when it's replaced, since a task may still be running it.
@@ -77,7 +92,12 @@ pub type Kernel {
 }
 
 pub fn Kernel.new(settings: Settings = Settings {}) -> Kernel {
-  Kernel { settings, turn_left: settings.turn }
+  Kernel {
+    settings,
+    memory: Memory(settings.blocks, settings.block_words),
+    charged_to: List.filled(settings.blocks, none),
+    turn_left: settings.turn,
+  }
 }
 
 // Adds some words of kernel data, with a lock that a script has to hold to use them. An add-on may
@@ -165,6 +185,18 @@ pub fn Kernel.word(self, region: Region, index: Int) -> Int? {
   if not 0 <= index < area.size { return none }
   @committed_word(region, area.base + index)
 }
+
+// Like word, for a block. It's also none if the block isn't allocated in that region.
+pub fn Kernel.block_word(self, region: Region, block: Int, index: Int) -> Int? {
+  pool = @memory.heap
+  if not pool.has_block(block) { return none }
+  header = @committed_word(region, pool.header_address(block))
+  if header != heap.header_for(region.index) { return none }
+  @committed_word(region, try pool.word_address(block, index))
+}
+
+// How many blocks could be allocated right now.
+pub fn Kernel.free_blocks(self) -> Size { @memory.heap.free_count() }
 
 // Returns the task that holds a region's lock.
 pub fn Kernel.holder(self, region: Region) -> TaskId? {

@@ -5,7 +5,13 @@
 // them.
 part of evict
 
-type AddOn { name: Text, script: Size, allowance: Allowance, is_disabled: Bool = false }
+type AddOn {
+  name: Text,
+  script: Size,
+  allowance: Allowance,
+  blocks_held: Size = 0,
+  is_disabled: Bool = false,
+}
 
 // A limit on one of a task's counts. An add-on is bound by its callers' limits as well as its own.
 data Quota { own: Int, tightest: Int }
@@ -21,7 +27,10 @@ type Transaction {
   // The script can overwrite its input, and the built-in one may still need it.
   input: Int,
   began: Int,
+  // The sizes that its task's records had when it began.
   undo_mark: Size,
+  allocated_mark: Size,
+  freed_mark: Size,
   ticks: Quota,
   changes: Quota,
 }
@@ -45,6 +54,8 @@ fn Kernel.begin(edit self, index: Size, add_on: Size, input: Int) {
     input,
     began: @now,
     undo_mark: task.undo.size(),
+    allocated_mark: task.allocated.size,
+    freed_mark: task.freed.size,
     ticks: quota(task.ticks_used + allowance.ticks, outer?.ticks),
     changes: quota(task.undo.size() + allowance.changes, outer?.changes),
   }
@@ -58,6 +69,7 @@ fn Kernel.commit(edit self, index: Size) {
   if task.transactions.is_empty() {
     task.undo.commit()
     @memory.unpin(task.held, 0)
+    @commit_blocks(index)
   }
 }
 
@@ -98,6 +110,7 @@ fn Kernel.roll_back(edit self, index: Size, level: Size) {
   task.undo.roll_back(edit @memory.words, transaction.undo_mark)
   @memory.unpin(task.held, transaction.undo_mark)
   task.transactions.truncate(level)
+  @roll_back_blocks(index, transaction)
 }
 
 // The innermost add-on that has no room goes first, since undoing it may give its callers enough.

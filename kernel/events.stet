@@ -15,10 +15,16 @@ pub data Abort {
   reason: Reason,
 }
 
-pub type Reason = fault(Fault) | out_of_ticks | undo_log_full | hogged_lock(Text) | caller_aborted
+pub type Reason =
+  | fault(Fault)
+  | out_of_ticks
+  | undo_log_full
+  | too_many_blocks
+  | hogged_lock(Text)
+  | caller_aborted
 
 // Whether an abort for this reason is the add-on's own doing, and so disables it.
-pub fn Reason.disables(self) -> Bool { self is not :caller_aborted }
+pub fn Reason.disables(self) -> Bool { self is not (:caller_aborted | :fault(:out_of_memory)) }
 
 Reason is Shown {
   fn text(self) -> Text {
@@ -26,6 +32,7 @@ Reason is Shown {
       :fault(fault) => "{fault}"
       :out_of_ticks => "it ran out of ticks"
       :undo_log_full => "its undo log was full"
+      :too_many_blocks => "it already had all the blocks that it's allowed"
       :hogged_lock(region) => "it kept a task waiting too long for {region}"
       :caller_aborted => "the add-on that called it was aborted"
     }

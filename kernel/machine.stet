@@ -1,9 +1,17 @@
 // The interpreter's inner loop. It runs one frame until it needs the kernel or its ticks are spent.
+import ./heap
 import ./memory { Area, Memory }
-import ./script { Call, Instruction }
+import ./script { Call, Instruction, Slot }
 import ./undo { UndoLog }
 
-pub type Fault = overflow | division_by_zero | not_locked | out_of_bounds | deadlock
+pub type Fault =
+  | overflow
+  | division_by_zero
+  | not_locked
+  | out_of_bounds
+  | bad_block
+  | out_of_memory
+  | deadlock
 
 Fault is Shown {
   fn text(self) -> Text {
@@ -12,6 +20,8 @@ Fault is Shown {
       :division_by_zero => "it divided by zero"
       :not_locked => "it used a region without holding its lock"
       :out_of_bounds => "an index was out of bounds"
+      :bad_block => "it used a block that isn't allocated in that region"
+      :out_of_memory => "the heap had no free block"
       :deadlock => "it would have waited forever for a lock"
     }
   }
@@ -22,6 +32,8 @@ pub type Trap =
   | out_of_ticks
   | log_full
   | fault(Fault)
+  | allocate(u32, Slot)
+  | free(u32, Size)
   | lock(u32)
   | unlock(u32)
   | call(Call)
@@ -43,105 +55,107 @@ pub fn execute(
   edit undo: UndoLog,
   limits: Limits,
 ) -> Stop {
-  var position = start, ticks: Size = 0, trap = Trap.out_of_ticks
+  var position = start, ticks: Size = 0
+  task = limits.task
   while ticks < limits.ticks {
     ticks += 1
     var next = position + 1
-    match code[position] {
-      :set(to, from) => slots[to] = slots[from]
-      :add(o) => slots[o.to] = slots[o.left].checked_add(slots[o.right]) else {
-        trap = :fault(:overflow)
-        break
-      }
-      :subtract(o) => slots[o.to] = slots[o.left].checked_sub(slots[o.right]) else {
-        trap = :fault(:overflow)
-        break
-      }
-      :multiply(o) => slots[o.to] = slots[o.left].checked_mul(slots[o.right]) else {
-        trap = :fault(:overflow)
-        break
-      }
-      :divide(o) => slots[o.to] = slots[o.left].checked_div(slots[o.right]) else {
-        trap = :fault(if slots[o.right] == 0 { :division_by_zero } else { :overflow })
-        break
-      }
-      :remainder(o) => slots[o.to] = remainder(slots[o.left], slots[o.right]) else {
-        trap = :fault(:division_by_zero)
-        break
-      }
-      :jump(target) => next = target
-      :jump_if_equal(b) => if slots[b.left] == slots[b.right] { next = b.target }
-      :jump_if_unequal(b) => if slots[b.left] != slots[b.right] { next = b.target }
-      :jump_if_less(b) => if slots[b.left] < slots[b.right] { next = b.target }
-      :jump_if_at_most(b) => if slots[b.left] <= slots[b.right] { next = b.target }
-      :load(access) => {
-        address = address_in(
-          memory.areas[access.region],
-          slots[access.index],
-          limits.task,
-        ) catch fault {
-          trap = :fault(fault)
-          break
+    {
+      match code[position] {
+        :set(to, from) => slots[to] = slots[from]
+        :add(o) => slots[o.to] = fitting(slots[o.left].checked_add(slots[o.right]))
+        :subtract(o) => slots[o.to] = fitting(slots[o.left].checked_sub(slots[o.right]))
+        :multiply(o) => slots[o.to] = fitting(slots[o.left].checked_mul(slots[o.right]))
+        :divide(o) => slots[o.to] = quotient(slots[o.left], slots[o.right])
+        :remainder(o) => slots[o.to] = remainder(slots[o.left], slots[o.right])
+        :jump(target) => next = target
+        :jump_if_equal(b) => if slots[b.left] == slots[b.right] { next = b.target }
+        :jump_if_unequal(b) => if slots[b.left] != slots[b.right] { next = b.target }
+        :jump_if_less(b) => if slots[b.left] < slots[b.right] { next = b.target }
+        :jump_if_at_most(b) => if slots[b.left] <= slots[b.right] { next = b.target }
+        :load(a) => {
+          slots[a.value] = memory.words[address_in(memory.areas[a.region], slots[a.index], task)]
         }
-
-        slots[access.value] = memory.words[address]
-      }
-      :store(access) => {
-        address = address_in(
-          memory.areas[access.region],
-          slots[access.index],
-          limits.task,
-        ) catch fault {
-          trap = :fault(fault)
-          break
+        :store(a) => {
+          address = address_in(memory.areas[a.region], slots[a.index], task)
+          if not memory.write(a.region, address, slots[a.value], edit undo, limits.undo_entries) {
+            return Stop { trap: :log_full, position, ticks }
+          }
         }
-
-        value = slots[access.value]
-        if not memory.write(access.region, address, value, edit undo, limits.undo_entries) {
-          trap = :log_full
-          break
+        :load_block(a) => {
+          address = address_in_block(memory, a.region, slots[a.block], slots[a.index], task)
+          slots[a.value] = memory.words[address]
         }
+        :store_block(a) => {
+          address = address_in_block(memory, a.region, slots[a.block], slots[a.index], task)
+          if not memory.write(a.region, address, slots[a.value], edit undo, limits.undo_entries) {
+            return Stop { trap: :log_full, position, ticks }
+          }
+        }
+        :allocate(region, to) => {
+          check_locked(memory.areas[region], task)
+          return Stop { trap: :allocate(region, to), position, ticks }
+        }
+        :free(region, block) => {
+          check_block(memory, region, slots[block], task)
+          return Stop { trap: :free(region, slots[block]), position, ticks }
+        }
+        :lock(region) => return Stop { trap: :lock(region), position, ticks }
+        :unlock(region) => return Stop { trap: :unlock(region), position, ticks }
+        :call(call) => return Stop { trap: :call(call), position, ticks }
+        :finish(value) => return Stop { trap: :finish(slots[value]), position, ticks }
       }
-      :lock(region) => {
-        trap = :lock(region)
-        break
-      }
-      :unlock(region) => {
-        trap = :unlock(region)
-        break
-      }
-      :call(call) => {
-        trap = :call(call)
-        break
-      }
-      :finish(value) => {
-        trap = :finish(slots[value])
-        break
-      }
+    } catch fault {
+      return Stop { trap: :fault(fault), position, ticks }
     }
 
     position = next
   }
 
-  Stop { trap, position, ticks }
+  Stop { trap: :out_of_ticks, position, ticks }
 }
 
 // Even a read needs the lock, or it could see a change that's later undone.
+fn check_locked(area: Area, task: Size) fails Fault {
+  if area.lock.holder != task { fail :not_locked }
+}
+
 fn address_in(area: Area, index: Int, task: Size) -> Size fails Fault {
   claim succeeds == (area.lock.holder == task and 0 <= index < area.size)
   claim if succeeds { result == area.base + index }
 
-  if area.lock.holder != task { fail :not_locked }
+  check_locked(area, task)
   if not 0 <= index < area.size { fail :out_of_bounds }
   area.base + index
 }
 
-fn remainder(left: Int, right: Int) -> Int? {
+inline fn check_block(memory: Memory, region: u32, block: Int, task: Size) fails Fault {
+  check_locked(memory.areas[region], task)
+  if not memory.heap.has_block(block) { fail :bad_block }
+  if memory.words[memory.heap.header_address(block)] != heap.header_for(region) { fail :bad_block }
+}
+
+inline fn address_in_block(memory: Memory, region: u32, block: Int, index: Int, task: Size) -> Size
+    fails Fault {
+  check_block(memory, region, block, task)
+  memory.heap.word_address(block, index) else fail :out_of_bounds
+}
+
+fn fitting(value: Int?) -> Int fails Fault { value else fail :overflow }
+
+fn quotient(left: Int, right: Int) -> Int fails Fault {
+  claim never panics
+
+  if right == 0 { fail :division_by_zero }
+  fitting(left.checked_div(right))
+}
+
+fn remainder(left: Int, right: Int) -> Int fails Fault {
   claim never panics
 
   // The processor would overflow on the smallest Int % -1, though the answer fits.
   match right {
-    0 => none
+    0 => fail :division_by_zero
     -1 => 0
     else => left % right
   }

@@ -1,4 +1,6 @@
-// Kernel data, which is one list of words that's divided into regions. Each region has a lock.
+// Kernel data, which is one list of words that holds the heap and then each region. A region has a
+// lock, which covers its own words and the blocks that were allocated in it.
+import ./heap { Heap }
 import ./lock { Lock }
 import ./undo { UndoLog }
 
@@ -12,7 +14,12 @@ pub data Area {
   pinned_by: Size? = none,
 }
 
-pub data Memory { words: List<Int> = [], areas: List<Area> = [] }
+pub data Memory { words: List<Int>, heap: Heap, areas: List<Area> = [] }
+
+pub fn Memory.new(blocks: Size, block_words: Size) -> Memory {
+  pool = Heap(blocks, block_words)
+  Memory { words: List.filled(pool.total_words(), heap.unused), heap: pool }
+}
 
 pub fn Memory.add_area(edit self, name: Str, contents: [Int], time_limit: Size) {
   @areas.push(Area { name, base: @words.size, size: contents.size, lock: Lock(time_limit) })

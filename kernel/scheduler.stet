@@ -18,11 +18,16 @@ type Task {
   // The add-ons that it's inside, outermost first.
   transactions: List<Transaction> = [],
   undo: UndoLog = UndoLog(),
+  // The blocks that those add-ons have allocated, and have freed.
+  allocated: List<Size> = [],
+  freed: List<Size> = [],
   // Only differences in this count matter, so it carries on when the Task is reused.
   ticks_used: Int = 0,
 }
 
 fn Task.frame(self) -> edit Frame { @frames[@frames.size - 1] }
+
+fn Task.slot(self, slot: script.Slot) -> edit Int { @slots[@frame().base + slot] }
 
 fn Task.complete_instruction(edit self) { @frame().position += 1 }
 
@@ -101,6 +106,11 @@ fn Kernel.run_task(edit self, index: Size, budget: Size) -> Size {
     :out_of_ticks => {}
     :log_full => @abort_for_full_log(index)
     :fault(fault) => @handle_fault(index, fault)
+    :allocate(region, to) => if @allocate(index, region) is some(block) {
+      @tasks[index].slot(to) = block
+      @tasks[index].complete_instruction()
+    }
+    :free(region, block) => @free(index, region, block)
     :lock(region) => @lock(index, region)
     :unlock(region) => @unlock(index, region)
     :call(call) => {

@@ -11,6 +11,7 @@ pub const input_slot: Slot = 0
 pub data Operands { to: Slot, left: Slot, right: Slot }
 pub data Branch { left: Slot, right: Slot, target: u32 }
 pub data Access { region: u32, index: Slot, value: Slot }
+pub data BlockAccess { region: u32, block: Slot, index: Slot, value: Slot }
 pub data Call { to: Slot, routine: u32, input: Slot }
 
 pub type Instruction =
@@ -27,6 +28,10 @@ pub type Instruction =
   | jump_if_at_most(Branch)
   | load(Access)
   | store(Access)
+  | load_block(BlockAccess)
+  | store_block(BlockAccess)
+  | allocate(u32, Slot)
+  | free(u32, Slot)
   | lock(u32)
   | unlock(u32)
   | call(Call)
@@ -73,7 +78,7 @@ BadScript is Shown {
 }
 
 // A variable with one of these names would make a statement ambiguous.
-const keywords: List<Text> = ["call", "load", "store"]
+const keywords: List<Text> = ["call", "free", "load", "store"]
 
 data Statement { line: Size, words: List<Str> }
 
@@ -132,6 +137,14 @@ fn Compiler.instruction(edit self, words: [Str], names: Names) -> Instruction fa
     [to, "=", "load", region, index] => {
       :load(Access { region: names.region(region), index: @value(index), value: @value(to) })
     }
+    ["store", region, block, index, value] => {
+      :store_block(@block_access(names.region(region), block, index, value))
+    }
+    [to, "=", "load", region, block, index] => {
+      :load_block(@block_access(names.region(region), block, index, to))
+    }
+    [to, "=", "allocate", region] => :allocate(names.region(region), @value(to))
+    ["free", region, block] => :free(names.region(region), @value(block))
     [to, "=", "call", name, input] => {
       routine = names.routines.get(name) else fail :unknown_routine(name)
       :call(Call { to: @value(to), routine, input: @value(input) })
@@ -142,6 +155,11 @@ fn Compiler.instruction(edit self, words: [Str], names: Names) -> Instruction fa
     }
     else => fail :bad_statement
   }
+}
+
+fn Compiler.block_access(edit self, region: u32, block: Str, index: Str, value: Str) -> BlockAccess
+    fails Mistake {
+  BlockAccess { region, block: @value(block), index: @value(index), value: @value(value) }
 }
 
 fn Names.region(self, name: Str) -> u32 fails Mistake {
