@@ -1,0 +1,95 @@
+// What must never happen, whatever the add-ons do. These tests know nothing of how aborts are
+// decided.
+import evict { Allowance, Event, Kernel, Settings }
+import random
+
+import ./helpers { finish, routine }
+import ./scripts { Statement, add_regions, random_allowance, random_script, source, visible_data }
+
+const routines = 4
+
+test "add-ons that abort side by side leave no trace, even for a moment" (seed: u32) {
+  var rng = random.new(seed)
+  var kernel = Kernel(Settings { turn: 1 + rng.below(5), blocks: 6, block_words: 2 })
+  regions = add_regions(edit kernel, [3, 8, 30])
+  setup =
+    "lock region0; lock region1; b = allocate region0; store region0 b 0 5; b = allocate region1"
+  kernel.start(routine(edit kernel, "setup", setup), 0)
+  _ = finish(edit kernel)
+  before = visible_data(kernel, regions, 6)
+
+  for i in 0..routines {
+    callee = kernel.add_routine("routine{i}", source(random_script(edit rng, i, may_loop: true)))
+    script = source(random_script(edit rng, i + 1, may_loop: true))
+    kernel.install(callee, "callee{i}", script, random_allowance(edit rng))
+  }
+
+  // Each of these faults where it would have returned, if it gets that far.
+  for i in 0..3 {
+    var script = random_script(edit rng, routines, may_loop: true)
+    script.insert(script.size - 1, :divide(0, :number(1), :number(0)))
+    doomed = kernel.add_routine("doomed{i}", "return -1")
+    kernel.install(doomed, "doomed{i}", source(script), Allowance { ticks: 200 })
+    kernel.start(doomed, rng.below(3))
+  }
+
+  var events = List<Event>()
+  for _ in 0..2000 {
+    events.append(kernel.run(1))
+    expect visible_data(kernel, regions, 6) == before
+    if kernel.is_idle() { break }
+  }
+
+  expect events.count(event => event.what == :finished(-1)) == 3 and kernel.free_blocks() == 4
+  expect regions.all(region => kernel.holder(region) is none)
+
+  // Finding the heap empty is the only way for one of them to escape being disabled.
+  starved = events.count(event => {
+    event.what is :aborted(abort)
+      and abort.add_on.starts_with("doomed")
+      and abort.reason == :fault(:out_of_memory)
+  })
+
+  expect kernel.disabled_add_ons().count(name => name.starts_with("doomed")) == 3 - starved
+}
+
+test "no add-on can stall steering, however large its allowance" (seed: u32) {
+  var rng = random.new(seed)
+  turn = 1 + rng.below(8)
+  time_limit = 1 + rng.below(20)
+  var kernel = Kernel(Settings { turn })
+  _ = add_regions(edit kernel, [time_limit, 1_000_000, 1_000_000])
+  steer = routine(edit kernel, "steer", "lock region0; store region0 0 input; return input")
+  others = List.filled_by(routines, i => kernel.add_routine("routine{i}", ""))
+
+  // Each ends by spinning, with whatever locks it has.
+  for other in others {
+    var script = random_script(edit rng, routines, may_loop: true)
+    script.insert(script.size - 1, :jump_if_less(:number(0), :number(1), script.size - 1))
+    kernel.install(other, "hog", source(script), Allowance { ticks: 1 << 50, changes: 1 << 50 })
+    kernel.start(other, rng.below(3))
+  }
+
+  _ = kernel.run(rng.below(50))
+  task = kernel.start(steer, 7)
+
+  // Each other task may hold the lock for one time limit, and have a turn before each of steering's
+  // three instructions.
+  events = kernel.run(routines * time_limit + 3 * (routines * turn + 1))
+  expect events.any(event => event.task == task and event.what == :finished(7))
+}
+
+test "no task's work is lost when it shares data with add-ons that abort" (seed: u32) {
+  var rng = random.new(seed), kernel = Kernel(Settings { turn: 1 + rng.below(4) })
+  total = kernel.add_region("total", [0], time_limit: 1 + rng.below(30))
+  add = "lock total; x = load total 0; x = x + input; store total 0 x; unlock total"
+  for i in 0..8 {
+    added = routine(edit kernel, "add{i}", add)
+    ending = rng.choice(["return 0", "x = 1 / 0", "spin:\ngoto spin"]) else panic("there are three")
+    kernel.install(added, "add{i}", "x = call add{rng.below(i + 1)} input\n{ending}")
+    kernel.start(added, 1 << (4 * i))
+  }
+
+  _ = finish(edit kernel)
+  expect kernel.word(total, 0) == 0x1111_1111
+}
