@@ -1,0 +1,84 @@
+import evict { Event, Kernel, Settings }
+import random
+
+import ./model { AddOn, Model, Routine }
+import ./scripts { add_regions, random_allowance, random_script, source, visible_data }
+
+const routines = 5
+
+// Makes the same random calls of the kernel and the model, and compares all that a user can see.
+fn compare(seed: Int) -> List<Event> {
+  var rng = random.new(seed)
+  turn = 1 + rng.below(6)
+  blocks: Size = 1 + rng.below(6)
+  time_limits: List<Size> = List.filled_by(scripts.regions, _ => 1 + rng.below(15))
+  var kernel = Kernel(Settings { turn, blocks, block_words: scripts.block_words })
+  var plain = Model(turn, time_limits, blocks), history = List<Event>()
+  regions = add_regions(edit kernel, time_limits)
+  handles = List.filled_by(routines, i => {
+    built_in = random_script(edit rng, i, may_loop: false)
+    plain.routines.push(Routine { built_in })
+    kernel.add_routine("routine{i}", source(built_in))
+  })
+
+  for round in 0..100 {
+    i = rng.below(routines)
+    match if round < 8 { 0 } else { rng.below(20) } {
+      0..=2 => {
+        script = random_script(edit rng, routines, may_loop: true)
+        add_on = AddOn { name: "add_on{round}", script, allowance: random_allowance(edit rng) }
+        kernel.install(handles[i], add_on.name, source(script), add_on.allowance)
+        plain.routines[i].add_on = plain.add_ons.size
+        plain.add_ons.push(add_on)
+      }
+      3..=6 => {
+        kernel.enable(handles[i])
+        if plain.routines[i].add_on is some(add_on) { plain.add_ons[add_on].is_disabled = false }
+      }
+      7 => {
+        kernel.uninstall(handles[i])
+        plain.routines[i].add_on = none
+      }
+      else => if plain.turns.size < 5 {
+        input = rng.below(4)
+        kernel.start(handles[i], input)
+        plain.start(i, input)
+      }
+    }
+
+    ticks = rng.below(8)
+    events = kernel.run(ticks)
+    for _ in 0..ticks { plain.tick() }
+    expect events == plain.events.take()
+    expect kernel.now == plain.now and kernel.is_idle() == plain.turns.is_empty()
+    expect visible_data(kernel, regions, blocks) == plain.visible_data(blocks)
+    expect kernel.free_blocks() == plain.free.size
+    for at, region in regions {
+      expect kernel.holder(region).map(task => Int(task) - 1) == plain.holder(at)
+    }
+
+    installed = plain.routines.filter_map(routine => plain.add_ons[try routine.add_on])
+    disabled = installed.filter(add_on => add_on.is_disabled).map(add_on => add_on.name)
+    expect kernel.disabled_add_ons() == disabled
+    history.append(events)
+  }
+
+  history
+}
+
+test "the kernel agrees with a plain one that has no undo log" (seed: u32) { _ = compare(seed) }
+
+test "those comparisons reach every kind of abort" {
+  set_time_limit(120s)
+  var reasons = Set<Text>()
+  for seed in 0..100 {
+    for event in compare(seed) {
+      if event.what is :aborted(abort) { reasons.add("{abort.reason}") }
+      if event.what is :failed(failure) and failure.fault is :deadlock { reasons.add("deadlock") }
+    }
+  }
+
+  // Five faults, three allowances, three locks, an aborted caller, and a deadlock of built-in
+  // scripts.
+  expect reasons.size == 13
+}

@@ -1,0 +1,388 @@
+// A slow, plain kernel to compare the real one with. It shares none of its code, and has no undo
+// log: an add-on's changes are drafts that its call keeps to itself, and an abort just drops the
+// call.
+import evict { Abort, Allowance, Event, Failure, Fault, Outcome, Reason, TaskId }
+
+import ./scripts { Place, Statement, Value, block_words, line_of, region_words, regions }
+
+pub data AddOn {
+  name: Text,
+  script: List<Statement>,
+  allowance: Allowance,
+  is_disabled: Bool = false,
+}
+
+pub data Routine { built_in: List<Statement>, add_on: Size? = none }
+
+// A cell is a region's word, a block's word, or the region that a block is in, which is -1 if none.
+type Cell = word(Size, Int) | inside(Int, Int) | home(Int)
+
+data Draft { region: Size, cell: Cell, value: Int }
+
+data Call {
+  routine: Size,
+  add_on: Size?,
+  input: Int,
+  variables: List<Int>,
+  position: Size = 0,
+  ticks_used: Int = 0,
+  age: Int = 0,
+  locks: List<Size> = [],
+  drafts: List<Draft> = [],
+}
+
+data Task { first_call: (Size, Int)?, calls: List<Call> = [] }
+
+pub type Model {
+  turn: Size,
+  time_limits: List<Size>,
+  pub routines: List<Routine> = [],
+  pub add_ons: List<AddOn> = [],
+  pub readonly free: List<Int>,
+  charged_to: Map<Int, Size> = Map(),
+  cells: Map<Cell, Int> = Map(),
+  tasks: List<Task> = [],
+  pub readonly turns: List<Size> = [],
+  turn_used: Size = 0,
+  queues: List<List<Size>> = [[], [], []],
+  // For how long each lock's holder has kept somebody waiting.
+  waited: List<Int> = [0, 0, 0],
+  pub readonly now: Int = 0,
+  pub events: List<Event> = [],
+}
+
+pub fn Model.new(turn: Size, time_limits: [Size], blocks: Size) -> Model {
+  Model { turn, time_limits: copy time_limits, free: List.filled_by(blocks, i => blocks - i) }
+}
+
+pub fn Model.start(edit self, routine: Size, input: Int) {
+  @turns.push(@tasks.size)
+  @tasks.push(Task { first_call: (routine, input) })
+}
+
+pub fn Model.tick(edit self) {
+  owner = @turns.first() else return
+  runner = @end_of_chain(owner)
+  if runner is some(task) and @tasks[task].first_call.take() is some((routine, input)) {
+    @call(task, routine, input)
+  }
+
+  @now += 1
+  for region in 0..regions {
+    @waited[region] = if @queues[region].is_empty() { 0 } else { @waited[region] + 1 }
+  }
+
+  for edit task in @tasks {
+    for edit call in task.calls { call.age += 1 }
+  }
+
+  if runner is some(task) {
+    for edit call in @tasks[task].calls { call.ticks_used += 1 }
+    @execute(task) catch reason { @stop(task, reason) }
+    while @innermost(task, (_, call, allowance) => call.ticks_used >= allowance.ticks)
+        is some(depth) {
+      @abort(task, depth, :out_of_ticks)
+    }
+  }
+
+  for region in 0..regions { @enforce_time_limit(region) }
+
+  @turn_used += 1
+  if not @turns.has(owner) {
+    @turn_used = 0
+  } else if @turn_used == @turn {
+    @turn_used = 0
+    @turns.rotate_left(1)
+  }
+}
+
+pub fn Model.holder(self, region: Size) -> Size? {
+  @tasks.find_where(task => task.calls.any(call => call.locks.has(region)))
+}
+
+pub fn Model.visible_data(self, blocks: Size) -> List<Int?> {
+  var seen = List<Int?>()
+  for region in 0..regions {
+    for index in 0..region_words { seen.push(@committed(:word(region, index))) }
+    for block in 1..=blocks {
+      for index in 0..block_words {
+        seen.push(
+          if @committed(:home(block)) == region { @committed(:inside(block, index)) } else { none }
+        )
+      }
+    }
+  }
+
+  seen
+}
+
+fn Model.committed(self, cell: Cell) -> Int {
+  @cells.get(cell) else if cell is :home(_) { -1 } else { 1 }
+}
+
+fn Model.drafts(self, task: Size, from_depth: Size = 0) -> List<Draft> {
+  @tasks[task].calls[from_depth..].flat_map(call => call.drafts)
+}
+
+fn Model.read(self, task: Size, cell: Cell) -> Int {
+  @drafts(task).last_where(draft => draft.cell == cell)?.value else @committed(cell)
+}
+
+fn Model.top(self, task: Size) -> edit Call { @tasks[task].calls[@tasks[task].calls.size - 1] }
+
+fn Model.script(self, call: Call) -> List<Statement> {
+  if call.add_on is some(add_on) {
+    @add_ons[add_on].script
+  } else {
+    @routines[call.routine].built_in
+  }
+}
+
+// The depth of the task's innermost add-on that passes a test.
+fn Model.innermost(self, task: Size, passes: fn(Size, Call, Allowance) -> Bool) -> Size? {
+  for depth, call in reverse @tasks[task].calls {
+    if call.add_on is some(add_on) and passes(depth, call, @add_ons[add_on].allowance) {
+      return depth
+    }
+  }
+
+  none
+}
+
+fn Model.add_on_depth(self, task: Size) -> Size? { @innermost(task, (_, _, _) => true) }
+
+fn Model.blocker(self, task: Size) -> Size? {
+  @holder(try @queues.find_where(queue => queue.has(task)))
+}
+
+fn Model.chain(self, task: Size) -> List<Size> {
+  var chain: List<Size> = [task]
+  while @blocker(chain[chain.size - 1]) is some(next) and not chain.has(next) { chain.push(next) }
+  chain
+}
+
+fn Model.end_of_chain(self, task: Size) -> Size? {
+  @chain(task).first_where(each => @blocker(each) is none)
+}
+
+fn Model.value(self, task: Size, value: Value) -> Int {
+  match value {
+    :variable(variable) => @top(task).variables[variable]
+    :number(number) => number
+  }
+}
+
+fn Model.execute(edit self, task: Size) fails Reason {
+  call = copy @top(task)
+  match @script(call)[call.position] {
+    :add(to, left, right) => @assign(task, to, @value(task, left) + @value(task, right))
+    :divide(to, left, right) => {
+      if @value(task, right) == 0 { fail :fault(:division_by_zero) }
+      @assign(task, to, @value(task, left) / @value(task, right))
+    }
+    :jump_if_less(left, right, target) => {
+      @top(task).position = if @value(task, left) < @value(task, right) {
+        target
+      } else {
+        call.position + 1
+      }
+    }
+    :lock(region) => @lock(task, region)
+    :unlock(region) => {
+      if @holder(region) != task { fail :fault(:not_locked) }
+      @top(task).position += 1
+      if call.locks.has(region) and not @drafts(task).any(draft => draft.region == region) {
+        @top(task).locks.retain(held => held != region)
+        @hand_over(region)
+      }
+    }
+    :load(to, place) => @assign(task, to, @read(task, @cell(task, place)))
+    :store(place, value) => {
+      @change(task, Draft {
+        region: place.region,
+        cell: @cell(task, place),
+        value: @value(task, value),
+      })
+
+      @top(task).position += 1
+    }
+    :allocate(to, region) => @assign(task, to, @allocate(task, region))
+    :free(region, block) => {
+      _ = @cell(task, Place { region, block, index: :number(0) })
+      @change(task, Draft { region, cell: :home(@value(task, block)), value: -1 })
+      @top(task).position += 1
+    }
+    :call(_, routine, input) => @call(task, routine, @value(task, input))
+    :finish(value) => @finish(task, @value(task, value))
+  }
+}
+
+fn Model.assign(edit self, task: Size, to: Size, value: Int) {
+  @top(task).variables[to] = value
+  @top(task).position += 1
+}
+
+fn Model.cell(self, task: Size, place: Place) -> Cell fails Reason {
+  if @holder(place.region) != task { fail :fault(:not_locked) }
+  index = @value(task, place.index)
+  block = place.block.map(value => @value(task, value))
+  if block is some(number) and @read(task, :home(number)) != place.region {
+    fail :fault(:bad_block)
+  }
+
+  if not 0 <= index < (if block is none { region_words } else { block_words }) {
+    fail :fault(:out_of_bounds)
+  }
+
+  if block is some(number) { :inside(number, index) } else { :word(place.region, index) }
+}
+
+fn Model.full_log(self, task: Size) -> Size? {
+  @innermost(task, (depth, _, allowance) => @drafts(task, depth).size >= allowance.changes)
+}
+
+fn Model.change(edit self, task: Size, draft: Draft) fails Reason {
+  if @full_log(task) is not none { fail :undo_log_full }
+  if @add_on_depth(task) is none { @apply(draft) } else { @top(task).drafts.push(draft) }
+}
+
+fn Model.apply(edit self, draft: Draft) {
+  @cells[draft.cell] = draft.value
+  if draft.cell is :home(block) and draft.value == -1 { @give_back(block) }
+}
+
+fn Model.give_back(edit self, block: Int) {
+  @free.push(block)
+  _ = @charged_to.swap_remove(block)
+}
+
+fn Model.allocate(edit self, task: Size, region: Size) -> Int fails Reason {
+  if @holder(region) != task { fail :fault(:not_locked) }
+  payer = if @add_on_depth(task) is some(depth) { @tasks[task].calls[depth].add_on } else { none }
+  if payer is some(add_on)
+      and @charged_to.count((_, each) => each == add_on) >= @add_ons[add_on].allowance.blocks {
+    fail :too_many_blocks
+  }
+
+  block = @free.last() else fail :fault(:out_of_memory)
+  @change(task, Draft { region, cell: :home(block), value: region })
+  @free.pop()
+  if payer is some(add_on) { @charged_to[block] = add_on }
+  for index in 0..block_words { @cells[:inside(block, index)] = 0 }
+  block
+}
+
+fn Model.lock(edit self, task: Size, region: Size) fails Reason {
+  if @holder(region) is some(holder) and holder != task {
+    chain = @chain(holder)
+    if chain.has(task) and chain.all(each => @add_on_depth(each) is none) { fail :fault(:deadlock) }
+    @queues[region].push(task)
+  } else {
+    if @holder(region) is none { @top(task).locks.push(region) }
+    @top(task).position += 1
+  }
+}
+
+fn Model.hand_over(edit self, region: Size) {
+  @waited[region] = 0
+  if @queues[region].is_empty() { return }
+  next = @queues[region].remove(0)
+  @top(next).locks.push(region)
+  @top(next).position += 1
+}
+
+fn Model.enforce_time_limit(edit self, region: Size) {
+  if @queues[region].is_empty() { return }
+  task = @holder(region) else panic("a lock with a queue has a holder")
+  calls = copy @tasks[task].calls
+  taker = calls.find_where(call => call.locks.has(region)) else panic("some call has it")
+  depth = @innermost(task, (at, _, _) => at <= taker)
+    else calls.find_where(call => call.add_on is not none)
+    else return
+  if min(@waited[region], calls[depth].age) >= @time_limits[region] {
+    @abort(task, depth, :hogged_lock("region{region}"))
+  }
+}
+
+fn Model.call(edit self, task: Size, routine: Size, input: Int) {
+  var add_on = @routines[routine].add_on
+  if add_on is some(chosen) and @add_ons[chosen].is_disabled { add_on = none }
+  if @innermost(task, (_, call, _) => call.routine == routine) is not none { add_on = none }
+  @tasks[task].calls.push(Call { routine, add_on, input, variables: [input, 0, 0] })
+}
+
+fn Model.finish(edit self, task: Size, result: Int) {
+  call = @tasks[task].calls.pop() else panic("a running task has a call")
+  for draft in call.drafts {
+    if @add_on_depth(task) is none { @apply(draft) } else { @top(task).drafts.push(draft) }
+  }
+
+  for region in call.locks {
+    is_changed = @drafts(task).any(draft => draft.region == region)
+    if is_changed { @top(task).locks.push(region) } else { @hand_over(region) }
+  }
+
+  if @tasks[task].calls.is_empty() { return @end(task, :finished(result)) }
+  :call(to, _, _) = @script(@top(task))[@top(task).position] else panic("its caller is at a call")
+  @assign(task, to, result)
+}
+
+fn Model.stop(edit self, task: Size, reason: Reason) {
+  depth = if reason is :undo_log_full { @full_log(task) } else { @add_on_depth(task) }
+  if depth is some(culprit) { return @abort(task, culprit, reason) }
+  :fault(fault) = reason else panic("only an add-on has an allowance")
+  call = copy @top(task)
+  @drop_calls(task, 0)
+  @end(task, :failed(Failure {
+    routine: "routine{call.routine}",
+    line: line_of(call.position),
+    fault,
+  }))
+}
+
+fn Model.abort(edit self, task: Size, depth: Size, reason: Reason) {
+  calls = copy @tasks[task].calls
+  for at in reverse depth..calls.size {
+    add_on = calls[at].add_on else continue
+    if at == depth and reason != :fault(:out_of_memory) { @add_ons[add_on].is_disabled = true }
+    @report(task, :aborted(Abort {
+      add_on: @add_ons[add_on].name,
+      routine: "routine{calls[at].routine}",
+      line: line_of(calls[at].position),
+      reason: if at == depth { reason } else { :caller_aborted },
+    }))
+  }
+
+  @drop_calls(task, depth)
+  input = calls[depth].input
+  @tasks[task].calls.push(Call {
+    routine: calls[depth].routine,
+    add_on: none,
+    input,
+    variables: [input, 0, 0],
+  })
+}
+
+fn Model.drop_calls(edit self, task: Size, depth: Size) {
+  for region in 0..regions {
+    @queues[region].retain(waiter => waiter != task)
+    if @queues[region].is_empty() { @waited[region] = 0 }
+  }
+
+  for call in @tasks[task].calls.split_off(depth).reversed() {
+    for draft in reverse call.drafts {
+      if draft.cell is :home(block) and draft.value != -1 { @give_back(block) }
+    }
+
+    for region in call.locks { @hand_over(region) }
+  }
+}
+
+fn Model.end(edit self, task: Size, take what: Outcome) {
+  @turns.retain(each => each != task)
+  @report(task, what)
+}
+
+fn Model.report(edit self, task: Size, take what: Outcome) {
+  @events.push(Event { at: @now, task: TaskId(task + 1), what })
+}
