@@ -135,3 +135,19 @@ test "an add-on that's aborted as it waits leaves the queue" {
   kernel.start(extended(edit kernel, "r", "", "lock a", Allowance { ticks: 1 }), 0)
   expect finish(edit kernel).size == 3 and kernel.holder(a) is none
 }
+
+test "a caller and its callee that run out of ticks together are both aborted at once" {
+  var kernel = Kernel()
+  _ = extended(edit kernel, "inner", "", spin, Allowance { ticks: 4 })
+  kernel.start(extended(edit kernel, "outer", "", "x = call inner 0", Allowance { ticks: 5 }), 0)
+  expect kernel.run(5).size == 2 and kernel.disabled_add_ons() == ["inner+", "outer+"]
+}
+
+test "an add-on that names a region which doesn't exist isn't installed" {
+  var kernel = Kernel()
+  r = routine(edit kernel, "r", "")
+  expect kernel.install(r, "typo", "lock whel") fails BadScript {
+    line: 1,
+    mistake: :unknown_region("whel"),
+  }
+}

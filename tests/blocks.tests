@@ -96,3 +96,13 @@ test "a script can only use a live block, through its own region" {
   expect finish(edit kernel)[1].ends_with(problem)
   expect kernel.free_blocks() == 2 and kernel.block_word(log, 1, 1) == 7
 }
+
+test "a nested abort doesn't cancel what its caller freed" {
+  var (kernel, log) = kernel_with_log()
+  kernel.start(routine(edit kernel, "make", make), 7)
+  _ = extended(edit kernel, "inner", "", "b = allocate log; x = 1 / 0")
+  kernel.start(extended(edit kernel, "outer", "", "lock log; free log 1; x = call inner 0"), 0)
+  expect finish(edit kernel).size == 3
+  expect kernel.free_blocks() == 3
+    and [0, 1, 4].all(block => kernel.block_word(log, block, 0) is none)
+}
