@@ -19,3 +19,31 @@
 5. A faulty add-on can't stall steering: it's aborted on time, and the built-in routine does its job.
 6. Nobody else sees a change that may still be undone.
 7. Every abort is reported with its reason, and a disabled add-on isn't started again.
+
+## Other rules
+- Tasks take turns in the order in which they were started, and have no priorities. A task that's
+  waiting for a lock lends its turn to the holder. Waiters get a lock in the order in which they came.
+- The clock stops while there are no tasks.
+- A lock's time limit starts again for each new holder.
+- If a built-in script holds a lock and calls an add-on, that add-on is bound by the lock's time
+  limit, counted from no earlier than its own start.
+- A deadlock that has an add-on in it lasts until a time limit aborts an add-on. One among built-in
+  scripts fails the task that would have completed it.
+- A built-in script that faults outside any add-on ends its task and releases its locks. Its changes
+  stay, since they weren't logged.
+- After an abort, the built-in script gets the call's original input.
+- When a nested add-on is aborted, its caller carries on, with the built-in script's result.
+- An add-on's ticks and changes include those of all that it calls. If several add-ons run out at
+  once, the innermost goes first. Time spent waiting doesn't count as ticks.
+- Each store, allocate and free is one change, even if it repeats an earlier one.
+- A block counts against the innermost add-on that was running when it was allocated, until it's
+  freed and that's committed. An add-on that's installed again starts from no blocks.
+- A block's number may be reused once it's freed, and 0 is never a block.
+- A call of a routine whose add-on the task is already inside runs the built-in script.
+- A script can only name regions and routines that were added before it.
+- Locking a lock that the task has does nothing, and so does unlocking one that a caller took.
+  Unlocking one that the task doesn't have is a fault.
+- Disabling, replacing or uninstalling an add-on doesn't stop calls of it that are under way. They
+  keep their limits. The kernel keeps every script that it has been given.
+- Any script may use any region. There are no permissions.
+- A variable can't be named `call`, `free`, `load` or `store`.

@@ -1,3 +1,103 @@
 # evict
-A kernel that runs scripted add-ons inside tasks, and evicts one that faults, exceeds its allowance
-or hogs a lock. SPEC.md describes it, and NOTES.md has its rules.
+A small kernel that runs scripted add-ons inside tasks. If an add-on faults, exceeds its allowance or
+holds a lock too long while another task waits, the kernel undoes its changes, releases its locks
+and blocks, disables it, and runs the built-in routine in its place.
+
+Add it to a project with `stet add PATH_TO_THIS_FOLDER farm/evict`.
+
+```stet
+import farm/evict { Allowance, Kernel }
+
+fn main() {
+  var kernel = Kernel()
+  wheel = kernel.add_region("wheel", [0], time_limit: 20)
+  steer = kernel.add_routine("steer", "lock wheel\nstore wheel 0 input\nreturn input")
+  turn = kernel.add_routine("turn", "return 0")
+
+  stuck = "lock wheel\nstore wheel 0 45\nspin:\ngoto spin"
+  kernel.install(turn, "headland-turn", stuck, Allowance { ticks: 5000 })
+
+  kernel.start(turn, 0)
+  kernel.start(steer, 8)
+  for event in kernel.run(100) { Console.print("{event}") }
+  if kernel.word(wheel, 0) is some(angle) { Console.print("the wheel is at {angle}") }
+  Console.print("disabled: {kernel.disabled_add_ons().join(", ")}")
+}
+```
+```text
+tick 31: task 1 aborted and disabled headland-turn in turn, line 4: it kept a task waiting too long for wheel
+tick 33: task 2 finished with 8
+tick 34: task 1 finished with 0
+the wheel is at 8
+disabled: headland-turn
+```
+demo/main.stet is a longer example. Build it with `stet build demo/main.stet -o tmp/demo`.
+
+## Calls
+| Call | What it does |
+|-|-|
+| `Kernel(Settings { turn, blocks, block_words })` | Makes a kernel. By default, a task's turn is 10 ticks, and the heap has 256 blocks of 8 words. |
+| `add_region(name, contents, time_limit)` | Adds words of kernel data, with a lock. An add-on may keep others waiting for it for `time_limit` ticks. |
+| `add_routine(name, script)` | Adds a routine and its built-in script, which is trusted and has no limits. |
+| `install(routine, name, script, allowance)` | Puts an add-on in front of a routine. A bad script fails with its line and the mistake. |
+| `uninstall(routine)`, `enable(routine)` | Removes its add-on, or gives a disabled one another chance. |
+| `start(routine, input)` | Starts a task, and returns its number. |
+| `run(ticks)` | Runs the tasks in turn, for that long or until `is_idle()`, and returns what happened. |
+| `disabled_add_ons()` | Names the add-ons that are disabled. |
+| `word(region, index)`, `block_word(region, block, index)` | Reads kernel data, leaving out changes that may still be undone. |
+| `holder(region)`, `free_blocks()`, `now` | Show who has a lock, what's left of the heap, and the clock. |
+
+Each event has a time, a task, and what happened: `:finished(result)`, `:aborted(abort)`, or
+`:failed(failure)` if a built-in script faulted outside any add-on. An abort has the add-on, its
+routine, its line and a reason, and `reason.disables()` says whether the add-on was disabled.
+
+| Reason | When |
+|-|-|
+| `:fault(fault)` | It, or a built-in script that it called, overflowed, divided by zero, went out of bounds, or misused a lock or a block. An empty heap is a fault too, but doesn't disable it. |
+| `:out_of_ticks` | It ran `Allowance.ticks` instructions (1000 by default) without returning. |
+| `:undo_log_full` | It tried to make more than `Allowance.changes` changes (64). |
+| `:too_many_blocks` | It tried to have more than `Allowance.blocks` blocks (8), counting those left from earlier calls. |
+| `:hogged_lock(region)` | It kept a task waiting for the region's time limit. |
+| `:caller_aborted` | An add-on that had called it was aborted. It isn't disabled. |
+
+Time is the kernel's own: one instruction is one tick, and the same calls always give the same
+events. A lock's limit counts other tasks' turns too, so leave room for those.
+
+## Scripts
+A script has one statement on each line, with spaces between its words, and `#` starts a comment.
+Values are 64-bit integers. Variables start at 0, apart from `input`, which is the call's argument.
+Below, any value that's read can be a number, or a variable that the script sets somewhere.
+
+| Statement | Meaning |
+|-|-|
+| `x = a`, `x = a + b` | Also `-`, `*`, `/` and `%`. Division rounds toward 0. |
+| `name:`, `goto name`, `if a < b goto name` | Also `==`, `!=`, `<=`, `>` and `>=`. |
+| `x = call routine a`, `return a` | A script that runs off its end returns 0. |
+| `lock region`, `unlock region` | Any use of a region needs its lock. Returning releases the call's locks. |
+| `x = load region index`, `store region index a` | Reads or writes one of the region's words. |
+| `block = allocate region`, `free region block` | A new block is all zeros, and is covered by that region's lock. |
+| `x = load region block index`, `store region block index a` | Reads or writes a word of a block. |
+
+Once an add-on, or anything that it calls, has changed a region, the lock stays held until the
+task's outermost add-on ends or the change is undone, even after `unlock`. The kernel doesn't judge
+what an add-on computes: one that returns within its limits has its changes kept.
+
+## What's proved
+- Whatever is written through the undo log, and however nested calls roll back in between, rolling
+  back restores every word exactly. A write is refused exactly when the log is full, and then changes
+  nothing. That the kernel sends each of an add-on's changes through the log, with the right limit,
+  and rolls back to the right place, is only tested.
+- An add-on is aborted for hogging only if its task holds that lock, a task is in the lock's queue,
+  and the lock's timer has run for its whole limit. Keeping the queue and the timer right, and that
+  the abort does come, are only tested.
+
+## What's only tested
+All the rest, including that an abort releases locks and blocks. The kernel is compared, on random
+scripts in up to five tasks, with a plain model that has no undo log. Other random tests check that
+aborted add-ons leave no trace, that no task's update is lost, and that steering finishes within a
+fixed time beside add-ons that never end. The kernel's own indexes and sums are checked at run time.
+
+## Speed
+bench/main.stet times it. On one core of a server, an instruction took 1 to 3 ns, a short task whose
+add-on commits 65 ns, and one that aborts and falls back 140 ns. Making and undoing three million
+changes in one call took 0.12 s. A task's stack and undo log grow on demand and are then reused.
