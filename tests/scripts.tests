@@ -26,9 +26,14 @@ pub type Statement =
   | finish(Value)
 
 // The script may call the routines below callable. It only jumps backward if it may loop.
-pub fn random_script(edit rng: Rng, callable: Size, may_loop: Bool) -> List<Statement> {
+pub fn random_script(
+  edit rng: Rng,
+  callable: Size,
+  may_loop: Bool,
+  only_region: Size? = none,
+) -> List<Statement> {
   size = 2 + rng.below(10)
-  var region = rng.below(regions), script = List<Statement>()
+  var region = only_region else rng.below(regions), script = List<Statement>()
   for at in 0..size {
     to = rng.below(3)
     value = if rng.chance(0.5) { Value.variable(rng.below(3)) } else { :number(rng.below(9)) }
@@ -39,7 +44,7 @@ pub fn random_script(edit rng: Rng, callable: Size, may_loop: Bool) -> List<Stat
     target = if may_loop { rng.below(size) } else { at + 1 + rng.below(size - at) }
     script.push(match if at == 0 and rng.chance(0.9) { 0 } else { rng.below(20) } {
       0..=3 => {
-        region = rng.below(regions)
+        region = only_region else rng.below(regions)
         :lock(region)
       }
       4 => :unlock(region)
