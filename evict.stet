@@ -68,8 +68,17 @@ BadName is Shown {
 type RoutineEntry { name: Text, built_in: Size, add_on: Size? = none }
 
 pub type Kernel {
-  settings: Settings,
+  core: Core,
   names: Names = Names {},
+  last_task: TaskId = 0,
+  pub readonly now: Int = 0,
+}
+  claim @now == @core.now
+
+// All that changes as tasks run. It's apart from Kernel, whose claims have to hold whenever it's
+// passed to a function, so that a helper can do just a part of a change.
+type Core {
+  settings: Settings,
   memory: Memory,
   // For each block in use, the add-on whose allowance it counts against.
   charged_to: List<Size?>,
@@ -80,7 +89,6 @@ pub type Kernel {
   // A task's place in this list is reused, with its memory, once the task has ended.
   tasks: List<Task> = [],
   spare_tasks: List<Size> = [],
-  last_task: TaskId = 0,
   // The first task here has the turn.
   turns: Deque<Size> = Deque(),
   turn_left: Size,
@@ -88,16 +96,18 @@ pub type Kernel {
   watched: BitSet = BitSet(),
   next_check: Int = Int.max_value(),
   events: List<Event> = [],
-  pub readonly now: Int = 0,
+  now: Int = 0,
 }
 
 pub fn Kernel.new(settings: Settings = Settings {}) -> Kernel {
-  Kernel {
+  core = Core {
     settings,
     memory: Memory(settings.blocks, settings.block_words),
     charged_to: List.filled(settings.blocks, none),
     turn_left: settings.turn,
   }
+
+  Kernel { core }
 }
 
 // Adds some words of kernel data, with a lock that a script has to hold to use them. An add-on may
@@ -105,7 +115,7 @@ pub fn Kernel.new(settings: Settings = Settings {}) -> Kernel {
 pub fn Kernel.add_region(edit self, name: Str, contents: [Int], time_limit: Ticks) -> Region
     fails BadName {
   index = next_index(@names.regions, name)
-  @memory.add_area(name, contents, time_limit)
+  @core.memory.add_area(name, contents, time_limit)
   @names.regions[name] = index
   Region { index }
 }
@@ -115,7 +125,7 @@ pub fn Kernel.add_region(edit self, name: Str, contents: [Int], time_limit: Tick
 pub fn Kernel.add_routine(edit self, name: Str, built_in: Str) -> Routine
     fails BadName | script.BadScript {
   index = next_index(@names.routines, name)
-  @routines.push(RoutineEntry { name, built_in: @add_script(built_in) })
+  @core.routines.push(RoutineEntry { name, built_in: @add_script(built_in) })
   @names.routines[name] = index
   Routine { index }
 }
@@ -128,42 +138,44 @@ pub fn Kernel.install(
   source: Str,
   allowance: Allowance = Allowance {},
 ) fails BadScript {
-  require routine.index < @routines.size
+  require routine.index < @core.routines.size
 
-  @add_ons.push(AddOn { name, script: @add_script(source), allowance })
-  @routines[routine.index].add_on = @add_ons.size - 1
+  @core.add_ons.push(AddOn { name, script: @add_script(source), allowance })
+  @core.routines[routine.index].add_on = @core.add_ons.size - 1
 }
 
 // Has later calls of a routine run its built-in script.
-pub fn Kernel.uninstall(edit self, routine: Routine) { @routines[routine.index].add_on = none }
+pub fn Kernel.uninstall(edit self, routine: Routine) { @core.routines[routine.index].add_on = none }
 
 // Gives a routine's add-on, if it has one, another chance.
 pub fn Kernel.enable(edit self, routine: Routine) {
-  if @routines[routine.index].add_on is some(add_on) { @add_ons[add_on].is_disabled = false }
+  if @core.routines[routine.index].add_on is some(add_on) {
+    @core.add_ons[add_on].is_disabled = false
+  }
 }
 
 // Returns the names of the add-ons that are installed but disabled, in the order of their routines.
 pub fn Kernel.disabled_add_ons(self) -> List<Text> {
-  @routines.filter_map(routine => {
-    add_on = @add_ons[try routine.add_on]
+  @core.routines.filter_map(routine => {
+    add_on = @core.add_ons[try routine.add_on]
     if add_on.is_disabled { add_on.name } else { none }
   })
 }
 
 // Starts a task that calls a routine. It runs during later calls of run.
 pub fn Kernel.start(edit self, routine: Routine, input: Int) -> ignorable TaskId {
-  require routine.index < @routines.size
+  require routine.index < @core.routines.size
 
   @last_task += 1
-  index = @spare_tasks.pop() else {
-    @tasks.push(Task {})
-    @tasks.size - 1
+  index = @core.spare_tasks.pop() else {
+    @core.tasks.push(Task {})
+    @core.tasks.size - 1
   }
 
-  edit task = @tasks[index]
+  edit task = @core.tasks[index]
   task.id = @last_task
   task.state = :new(routine.index, input)
-  @turns.push_back(index)
+  @core.turns.push_back(index)
   @last_task
 }
 
@@ -171,24 +183,25 @@ pub fn Kernel.start(edit self, routine: Routine, input: Int) -> ignorable TaskId
 // order.
 pub fn Kernel.run(edit self, ticks: Size) -> List<Event> {
   var left = ticks
-  while left > 0 and not @is_idle() { left -= @run_slice(left) }
-  @events.take()
+  while left > 0 and not @core.turns.is_empty() { left -= @core.run_slice(left) }
+  @now = @core.now
+  @core.events.take()
 }
 
 // Whether every task has ended.
-pub fn Kernel.is_idle(self) -> Bool { @turns.is_empty() }
+pub fn Kernel.is_idle(self) -> Bool { @core.turns.is_empty() }
 
 // Returns a word of a region, or none if the index is out of bounds. It leaves out any change that
 // may still be undone, so it's safe to act on at any time.
 pub fn Kernel.word(self, region: Region, index: Int) -> Int? {
-  area = @memory.areas[region.index]
+  area = @core.memory.areas[region.index]
   if not 0 <= index < area.size { return none }
   @committed_word(region, area.base + index)
 }
 
 // Like word, for a block. It's also none if the block isn't allocated in that region.
 pub fn Kernel.block_word(self, region: Region, block: Int, index: Int) -> Int? {
-  pool = @memory.heap
+  pool = @core.memory.heap
   if not pool.has_block(block) { return none }
   header = @committed_word(region, pool.header_address(block))
   if header != heap.header_for(region.index) { return none }
@@ -196,21 +209,21 @@ pub fn Kernel.block_word(self, region: Region, block: Int, index: Int) -> Int? {
 }
 
 // How many blocks could be allocated right now.
-pub fn Kernel.free_blocks(self) -> Size { @memory.heap.free_count() }
+pub fn Kernel.free_blocks(self) -> Size { @core.memory.heap.free_count() }
 
 // Returns the task that holds a region's lock.
 pub fn Kernel.holder(self, region: Region) -> TaskId? {
-  @tasks[try @memory.areas[region.index].lock.holder].id
+  @core.tasks[try @core.memory.areas[region.index].lock.holder].id
 }
 
 fn Kernel.committed_word(self, region: Region, address: Size) -> Int {
-  holder = @memory.areas[region.index].lock.holder else return @memory.words[address]
-  @tasks[holder].undo.committed_value(@memory.words, address)
+  holder = @core.memory.areas[region.index].lock.holder else return @core.memory.words[address]
+  @core.tasks[holder].undo.committed_value(@core.memory.words, address)
 }
 
 fn Kernel.add_script(edit self, source: Str) -> Size {
-  @scripts.push(script.compile(source, @names))
-  @scripts.size - 1
+  @core.scripts.push(script.compile(source, @names))
+  @core.scripts.size - 1
 }
 
 fn next_index(names: Map<Text, u32>, name: Str) -> u32 {

@@ -37,14 +37,14 @@ type Transaction {
 
 // Returns the add-on that should handle a task's call, if any should. An add-on that calls its own
 // routine gets the built-in script, which also keeps add-ons from recursing.
-fn Kernel.add_on_for(self, index: Size, routine: u32) -> Size? {
+fn Core.add_on_for(self, index: Size, routine: u32) -> Size? {
   add_on = try @routines[routine].add_on
   task = @tasks[index]
   is_running = task.transactions.any(outer => task.frames[outer.depth].routine == routine)
   if is_running or @add_ons[add_on].is_disabled { none } else { add_on }
 }
 
-fn Kernel.begin(edit self, index: Size, add_on: Size, input: Int) {
+fn Core.begin(edit self, index: Size, add_on: Size, input: Int) {
   edit task = @tasks[index]
   allowance = @add_ons[add_on].allowance
   outer = task.transactions.last()
@@ -63,7 +63,7 @@ fn Kernel.begin(edit self, index: Size, add_on: Size, input: Int) {
   task.transactions.push(transaction)
 }
 
-fn Kernel.commit(edit self, index: Size) {
+fn Core.commit(edit self, index: Size) {
   edit task = @tasks[index]
   task.transactions.pop()
   if task.transactions.is_empty() {
@@ -75,7 +75,7 @@ fn Kernel.commit(edit self, index: Size) {
 
 // Aborts the task's add-on at this level of nesting, along with those that it has called, and
 // starts the built-in script in its place.
-fn Kernel.abort(edit self, index: Size, level: Size, take reason: Reason) {
+fn Core.abort(edit self, index: Size, level: Size, take reason: Reason) {
   // Wherever it comes from, an abort for hogging is of a task that holds the lock which it names,
   // and that has had a waiter for the lock's whole time limit.
   proved require if reason is :hogged_lock(name) {
@@ -104,7 +104,7 @@ fn Kernel.abort(edit self, index: Size, level: Size, take reason: Reason) {
   @push_frame(index, routine, @routines[routine].built_in, transaction.input)
 }
 
-fn Kernel.roll_back(edit self, index: Size, level: Size) {
+fn Core.roll_back(edit self, index: Size, level: Size) {
   edit task = @tasks[index]
   transaction = task.transactions[level]
   task.undo.roll_back(edit @memory.words, transaction.undo_mark)
@@ -114,14 +114,14 @@ fn Kernel.roll_back(edit self, index: Size, level: Size) {
 }
 
 // The innermost add-on that has no room goes first, since undoing it may give its callers enough.
-fn Kernel.abort_for_full_log(edit self, index: Size) {
+fn Core.abort_for_full_log(edit self, index: Size) {
   task = @tasks[index]
   level = task.transactions.find_last_where(each => task.undo.size() >= each.changes.own)
     else panic("the tightest quota is some add-on's own")
   @abort(index, level, :undo_log_full)
 }
 
-fn Kernel.abort_if_out_of_ticks(edit self, index: Size) {
+fn Core.abort_if_out_of_ticks(edit self, index: Size) {
   while @tasks[index].ticks_left() == 0 {
     task = @tasks[index]
     level = task.transactions.find_last_where(each => task.ticks_used >= each.ticks.own)

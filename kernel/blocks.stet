@@ -5,7 +5,7 @@
 part of evict
 
 // Returns the block, or none if the script was stopped.
-fn Kernel.allocate(edit self, index: Size, region: u32) -> Size? {
+fn Core.allocate(edit self, index: Size, region: u32) -> Size? {
   add_on = @tasks[index].transactions.last()?.add_on
   if add_on is some(payer) and @add_ons[payer].blocks_held >= @add_ons[payer].allowance.blocks {
     @abort(index, @tasks[index].transactions.size - 1, :too_many_blocks)
@@ -28,7 +28,7 @@ fn Kernel.allocate(edit self, index: Size, region: u32) -> Size? {
   block
 }
 
-fn Kernel.free(edit self, index: Size, region: u32, block: Size) {
+fn Core.free(edit self, index: Size, region: u32, block: Size) {
   if not @write_header(index, region, block, heap.unused) { return }
   @tasks[index].complete_instruction()
   if @tasks[index].transactions.is_empty() {
@@ -39,7 +39,7 @@ fn Kernel.free(edit self, index: Size, region: u32, block: Size) {
 }
 
 // Returns false, having aborted the add-on, if the undo log has no room.
-fn Kernel.write_header(edit self, index: Size, region: u32, block: Size, header: Int) -> Bool {
+fn Core.write_header(edit self, index: Size, region: u32, block: Size, header: Int) -> Bool {
   edit task = @tasks[index]
   limit = task.undo_limit()
   address = @memory.heap.header_address(block)
@@ -48,14 +48,14 @@ fn Kernel.write_header(edit self, index: Size, region: u32, block: Size, header:
   fits
 }
 
-fn Kernel.commit_blocks(edit self, index: Size) {
+fn Core.commit_blocks(edit self, index: Size) {
   for position in 0..@tasks[index].freed.size { @recycle(@tasks[index].freed[position]) }
   @tasks[index].freed.clear()
   @tasks[index].allocated.clear()
 }
 
 // The newest block goes back first, which leaves the pool in the order that it had.
-fn Kernel.roll_back_blocks(edit self, index: Size, transaction: Transaction) {
+fn Core.roll_back_blocks(edit self, index: Size, transaction: Transaction) {
   for position in reverse transaction.allocated_mark..@tasks[index].allocated.size {
     @recycle(@tasks[index].allocated[position])
   }
@@ -64,7 +64,7 @@ fn Kernel.roll_back_blocks(edit self, index: Size, transaction: Transaction) {
   @tasks[index].freed.truncate(transaction.freed_mark)
 }
 
-fn Kernel.recycle(edit self, block: Size) {
+fn Core.recycle(edit self, block: Size) {
   if @charged_to[block - 1] is some(payer) { @add_ons[payer].blocks_held -= 1 }
   @memory.heap.give_back(block)
 }

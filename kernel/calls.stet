@@ -14,7 +14,7 @@ type Frame {
   result_slot: script.Slot = 0,
 }
 
-fn Kernel.enter(edit self, index: Size, routine: u32, input: Int) {
+fn Core.enter(edit self, index: Size, routine: u32, input: Int) {
   if @add_on_for(index, routine) is some(add_on) {
     @begin(index, add_on, input)
     @push_frame(index, routine, @add_ons[add_on].script, input)
@@ -23,7 +23,7 @@ fn Kernel.enter(edit self, index: Size, routine: u32, input: Int) {
   }
 }
 
-fn Kernel.push_frame(edit self, index: Size, routine: u32, script_index: Size, input: Int) {
+fn Core.push_frame(edit self, index: Size, routine: u32, script_index: Size, input: Int) {
   edit task = @tasks[index]
   base = task.slots.size
   task.slots.extend(@scripts[script_index].frame)
@@ -31,7 +31,7 @@ fn Kernel.push_frame(edit self, index: Size, routine: u32, script_index: Size, i
   task.frames.push(Frame { routine, script: script_index, base, first_lock: task.held.size })
 }
 
-fn Kernel.leave(edit self, index: Size, result: Int) {
+fn Core.leave(edit self, index: Size, result: Int) {
   depth = @tasks[index].frames.size - 1
   if @tasks[index].transactions.last()?.depth == depth { @commit(index) }
   @unwind(index, depth)
@@ -46,7 +46,7 @@ fn Kernel.leave(edit self, index: Size, result: Int) {
 }
 
 // An add-on answers for a fault in a built-in script that it called, since it chose the input.
-fn Kernel.handle_fault(edit self, index: Size, fault: Fault) {
+fn Core.handle_fault(edit self, index: Size, fault: Fault) {
   nesting = @tasks[index].transactions.size
   if nesting > 0 { return @abort(index, nesting - 1, :fault(fault)) }
 
@@ -58,11 +58,11 @@ fn Kernel.handle_fault(edit self, index: Size, fault: Fault) {
 }
 
 // Removes the frame at this depth and all that it has called, and releases their locks.
-fn Kernel.unwind(edit self, index: Size, depth: Size) {
+fn Core.unwind(edit self, index: Size, depth: Size) {
   @release_from(index, @tasks[index].frames[depth].first_lock)
   edit task = @tasks[index]
   task.slots.truncate(task.frames[depth].base)
   task.frames.truncate(depth)
 }
 
-fn Kernel.line_of(self, frame: Frame) -> Size { @scripts[frame.script].lines[frame.position] }
+fn Core.line_of(self, frame: Frame) -> Size { @scripts[frame.script].lines[frame.position] }

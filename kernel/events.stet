@@ -57,11 +57,11 @@ Event is Shown {
   }
 }
 
-fn Kernel.report(edit self, task: Size, take what: Outcome) {
+fn Core.report(edit self, task: Size, take what: Outcome) {
   @events.push(Event { at: @now, task: @tasks[task].id, what })
 }
 
-fn Kernel.report_abort(edit self, index: Size, level: Size, take reason: Reason) {
+fn Core.report_abort(edit self, index: Size, level: Size, take reason: Reason) {
   transaction = @tasks[index].transactions[level]
   frame = @tasks[index].frames[transaction.depth]
   abort = Abort {

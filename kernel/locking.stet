@@ -1,7 +1,7 @@
 // Takes and releases locks, and keeps each task's record of those that it holds.
 part of evict
 
-fn Kernel.lock(edit self, index: Size, region: u32) {
+fn Core.lock(edit self, index: Size, region: u32) {
   holder = @memory.areas[region].lock.holder
   if holder == index {
     @tasks[index].complete_instruction()
@@ -23,7 +23,7 @@ fn Task.receive_lock(edit self, region: u32) {
 
 // Whether waiting for the holder would complete a cycle that has no add-on in it. A time limit
 // breaks any other cycle, at an add-on's expense and not a built-in script's.
-fn Kernel.is_lasting_deadlock(self, index: Size, holder: Size) -> Bool {
+fn Core.is_lasting_deadlock(self, index: Size, holder: Size) -> Bool {
   var at = holder
   while @tasks[at].transactions.is_empty() {
     if at == index { return true }
@@ -34,12 +34,12 @@ fn Kernel.is_lasting_deadlock(self, index: Size, holder: Size) -> Bool {
 }
 
 // Returns the task that has the lock that this one is waiting for.
-fn Kernel.blocker_of(self, index: Size) -> Size? {
+fn Core.blocker_of(self, index: Size) -> Size? {
   :waiting(region) = @tasks[index].state else return none
   @memory.areas[region].lock.holder
 }
 
-fn Kernel.unlock(edit self, index: Size, region: u32) {
+fn Core.unlock(edit self, index: Size, region: u32) {
   edit task = @tasks[index]
   position = task.held.find_last(region) else return @handle_fault(index, :not_locked)
   task.complete_instruction()
@@ -53,7 +53,7 @@ fn Kernel.unlock(edit self, index: Size, region: u32) {
 
 // Releases the locks in a task's record from this position on. Those that are pinned stay in the
 // record, where they now belong to the caller.
-fn Kernel.release_from(edit self, index: Size, first_lock: Size) {
+fn Core.release_from(edit self, index: Size, first_lock: Size) {
   var kept = first_lock
   for position in first_lock..@tasks[index].held.size {
     region = @tasks[index].held[position]
@@ -68,11 +68,11 @@ fn Kernel.release_from(edit self, index: Size, first_lock: Size) {
   @tasks[index].held.truncate(kept)
 }
 
-fn Kernel.release(edit self, region: u32) {
+fn Core.release(edit self, region: u32) {
   if @memory.areas[region].lock.release(@now) is some(next) { @tasks[next].receive_lock(region) }
 }
 
-fn Kernel.stop_waiting(edit self, index: Size) {
+fn Core.stop_waiting(edit self, index: Size) {
   :waiting(region) = @tasks[index].state else return
   @memory.areas[region].lock.stop_waiting(index)
   @tasks[index].state = :ready

@@ -32,7 +32,7 @@ fn Task.slot(self, slot: script.Slot) -> edit Int { @slots[@frame().base + slot]
 fn Task.complete_instruction(edit self) { @frame().position += 1 }
 
 // Runs one task until it needs the kernel or its turn is over, and returns the ticks that passed.
-fn Kernel.run_slice(edit self, limit: Size) -> Size {
+fn Core.run_slice(edit self, limit: Size) -> Size {
   budget = min(min(limit, @turn_left), @next_check - @now)
   ticks = if @runner_for(@turns[0]) is some(runner) {
     @run_task(runner, budget)
@@ -49,7 +49,7 @@ fn Kernel.run_slice(edit self, limit: Size) -> Size {
 
 // Returns the task that will use this one's turn, or none if it's behind a deadlock that a time
 // limit has yet to break. This is Brent's way of finding a cycle.
-fn Kernel.runner_for(self, index: Size) -> Size? {
+fn Core.runner_for(self, index: Size) -> Size? {
   var runner = index, landmark = index, steps: Size = 0
   while @blocker_of(runner) is some(holder) {
     if holder == landmark { return none }
@@ -62,7 +62,7 @@ fn Kernel.runner_for(self, index: Size) -> Size? {
 }
 
 // Moves on to the next task, and recycles those that have ended as they come up.
-fn Kernel.pass_turn(edit self) {
+fn Core.pass_turn(edit self) {
   if @tasks[@turns[0]].state is not :ended and @turns.pop_front() is some(index) {
     @turns.push_back(index)
   }
@@ -75,7 +75,7 @@ fn Kernel.pass_turn(edit self) {
   @turn_left = @settings.turn
 }
 
-fn Kernel.run_task(edit self, index: Size, budget: Size) -> Size {
+fn Core.run_task(edit self, index: Size, budget: Size) -> Size {
   if @tasks[index].state is :new(routine, input) {
     @tasks[index].state = :ready
     @enter(index, routine, input)

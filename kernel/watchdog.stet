@@ -5,12 +5,12 @@
 part of evict
 
 // Notes that a task has begun to wait for a region's lock.
-fn Kernel.watch(edit self, region: u32) {
+fn Core.watch(edit self, region: u32) {
   @watched.add(region)
   @next_check = min(@next_check, @now + @memory.areas[region].lock.time_limit)
 }
 
-fn Kernel.evict_hogs(edit self) {
+fn Core.evict_hogs(edit self) {
   @next_check = Int.max_value()
   var from = 0
   while @watched.first_from(from) is some(region) {
@@ -19,7 +19,7 @@ fn Kernel.evict_hogs(edit self) {
   }
 }
 
-fn Kernel.check_lock(edit self, region: u32) {
+fn Core.check_lock(edit self, region: u32) {
   if @memory.areas[region].lock.holder is some(holder)
       and @answerable(holder, region) is some(level) {
     area = @memory.areas[region]
@@ -41,7 +41,7 @@ fn Kernel.check_lock(edit self, region: u32) {
 // Returns the level of the add-on that has to go before a task can release a lock. That's the
 // innermost one that was running when the lock was taken, and still is. If a built-in script took
 // the lock outside any add-on, it's the add-on that the script is waiting on.
-fn Kernel.answerable(self, index: Size, region: u32) -> Size? {
+fn Core.answerable(self, index: Size, region: u32) -> Size? {
   task = @tasks[index]
   if task.transactions.is_empty() { return none }
   position = task.held.find(region) else panic("a task has a record of each lock that it holds")
