@@ -10,6 +10,7 @@ part kernel/blocks
 part kernel/calls
 part kernel/events
 part kernel/locking
+part kernel/rules
 part kernel/scheduler
 part kernel/watchdog
 
@@ -17,7 +18,7 @@ import bitset { BitSet }
 
 import ./kernel/heap
 import ./kernel/machine
-import ./kernel/memory { Memory }
+import ./kernel/memory { Area, Memory }
 import ./kernel/script { Names, Script }
 import ./kernel/undo { UndoLog }
 
@@ -74,6 +75,7 @@ pub type Kernel {
   pub readonly now: Int = 0,
 }
   claim @now == @core.now
+  claim @core.is_sound()
 
 // All that changes as tasks run. It's apart from Kernel, whose claims have to hold whenever it's
 // passed to a function, so that a helper can do just a part of a change.

@@ -76,16 +76,20 @@ fn Core.commit(edit self, index: Size) {
 // Aborts the task's add-on at this level of nesting, along with those that it has called, and
 // starts the built-in script in its place.
 fn Core.abort(edit self, index: Size, level: Size, take reason: Reason) {
+  proved require @is_sound()
+
   // Wherever it comes from, an abort for hogging is of a task that holds the lock which it names,
-  // and that has had a waiter for the lock's whole time limit.
+  // while another task is waiting for that lock, and once its timer has run for the whole limit.
   proved require if reason is :hogged_lock(name) {
-    any area in @memory.areas {
+    any region, area in @memory.areas {
       area.name == name
         and area.lock.holder == index
-        and area.lock.has_waiter()
+        and (any other in 0..@tasks.size { other != index and waits_for(@tasks, other, region) })
         and @now - area.lock.contended_since >= area.lock.time_limit
     }
   }
+
+  claim @is_sound()
 
   for inner in reverse level + 1..@tasks[index].transactions.size {
     @report_abort(index, inner, :caller_aborted)
@@ -105,6 +109,9 @@ fn Core.abort(edit self, index: Size, level: Size, take reason: Reason) {
 }
 
 fn Core.roll_back(edit self, index: Size, level: Size) {
+  proved require @is_sound()
+  claim @is_sound()
+
   edit task = @tasks[index]
   transaction = task.transactions[level]
   task.undo.roll_back(edit @memory.words, transaction.undo_mark)
@@ -115,6 +122,9 @@ fn Core.roll_back(edit self, index: Size, level: Size) {
 
 // The innermost add-on that has no room goes first, since undoing it may give its callers enough.
 fn Core.abort_for_full_log(edit self, index: Size) {
+  proved require @is_sound()
+  claim @is_sound()
+
   task = @tasks[index]
   level = task.transactions.find_last_where(each => task.undo.size() >= each.changes.own)
     else panic("the tightest quota is some add-on's own")
@@ -122,6 +132,9 @@ fn Core.abort_for_full_log(edit self, index: Size) {
 }
 
 fn Core.abort_if_out_of_ticks(edit self, index: Size) {
+  proved require @is_sound()
+  claim @is_sound()
+
   while @tasks[index].ticks_left() == 0 {
     task = @tasks[index]
     level = task.transactions.find_last_where(each => task.ticks_used >= each.ticks.own)

@@ -15,6 +15,9 @@ type Frame {
 }
 
 fn Core.enter(edit self, index: Size, routine: u32, input: Int) {
+  proved require @is_sound() and @is_ready(index)
+  claim @is_sound()
+
   if @add_on_for(index, routine) is some(add_on) {
     @begin(index, add_on, input)
     @push_frame(index, routine, @add_ons[add_on].script, input)
@@ -32,6 +35,9 @@ fn Core.push_frame(edit self, index: Size, routine: u32, script_index: Size, inp
 }
 
 fn Core.leave(edit self, index: Size, result: Int) {
+  proved require @is_sound() and @is_ready(index)
+  claim @is_sound()
+
   depth = @tasks[index].frames.size - 1
   if @tasks[index].transactions.last()?.depth == depth { @commit(index) }
   @unwind(index, depth)
@@ -47,6 +53,9 @@ fn Core.leave(edit self, index: Size, result: Int) {
 
 // An add-on answers for a fault in a built-in script that it called, since it chose the input.
 fn Core.handle_fault(edit self, index: Size, fault: Fault) {
+  proved require @is_sound() and @is_ready(index)
+  claim @is_sound()
+
   nesting = @tasks[index].transactions.size
   if nesting > 0 { return @abort(index, nesting - 1, :fault(fault)) }
 
@@ -59,6 +68,10 @@ fn Core.handle_fault(edit self, index: Size, fault: Fault) {
 
 // Removes the frame at this depth and all that it has called, and releases their locks.
 fn Core.unwind(edit self, index: Size, depth: Size) {
+  proved require @is_sound() and @is_ready(index)
+  proved require every each in @tasks[index].transactions { each.depth < depth }
+  claim @is_sound() and @is_ready(index) and @tasks[index].frames.size == depth
+
   @release_from(index, @tasks[index].frames[depth].first_lock)
   edit task = @tasks[index]
   task.slots.truncate(task.frames[depth].base)

@@ -2,6 +2,9 @@
 part of evict
 
 fn Core.lock(edit self, index: Size, region: u32) {
+  proved require @is_sound() and @is_ready(index)
+  claim @is_sound()
+
   holder = @memory.areas[region].lock.holder
   if holder == index {
     @tasks[index].complete_instruction()
@@ -40,6 +43,9 @@ fn Core.blocker_of(self, index: Size) -> Size? {
 }
 
 fn Core.unlock(edit self, index: Size, region: u32) {
+  proved require @is_sound() and @is_ready(index)
+  claim @is_sound()
+
   edit task = @tasks[index]
   position = task.held.find_last(region) else return @handle_fault(index, :not_locked)
   task.complete_instruction()
@@ -54,8 +60,15 @@ fn Core.unlock(edit self, index: Size, region: u32) {
 // Releases the locks in a task's record from this position on. Those that are pinned stay in the
 // record, where they now belong to the caller.
 fn Core.release_from(edit self, index: Size, first_lock: Size) {
+  proved require @is_sound() and @is_ready(index)
+  claim @is_sound() and @tasks.size == old @tasks.size
+  claim identical(@tasks[index], Task { ..(old @tasks)[index], held: @tasks[index].held })
+
   var kept = first_lock
   for position in first_lock..@tasks[index].held.size {
+    invariant @is_sound() and @tasks.size == old @tasks.size
+    invariant identical(@tasks[index], Task { ..(old @tasks)[index], held: @tasks[index].held })
+
     region = @tasks[index].held[position]
     if @memory.areas[region].pinned_by is none {
       @release(region)
@@ -73,6 +86,9 @@ fn Core.release(edit self, region: u32) {
 }
 
 fn Core.stop_waiting(edit self, index: Size) {
+  proved require @is_sound()
+  claim @is_sound()
+
   :waiting(region) = @tasks[index].state else return
   @memory.areas[region].lock.stop_waiting(index)
   @tasks[index].state = :ready

@@ -33,6 +33,9 @@ fn Task.complete_instruction(edit self) { @frame().position += 1 }
 
 // Runs one task until it needs the kernel or its turn is over, and returns the ticks that passed.
 fn Core.run_slice(edit self, limit: Size) -> Size {
+  proved require @is_sound()
+  claim @is_sound()
+
   budget = min(min(limit, @turn_left), @next_check - @now)
   ticks = if @runner_for(@turns[0]) is some(runner) {
     @run_task(runner, budget)
@@ -63,6 +66,9 @@ fn Core.runner_for(self, index: Size) -> Size? {
 
 // Moves on to the next task, and recycles those that have ended as they come up.
 fn Core.pass_turn(edit self) {
+  proved require @is_sound()
+  claim @is_sound()
+
   if @tasks[@turns[0]].state is not :ended and @turns.pop_front() is some(index) {
     @turns.push_back(index)
   }
@@ -76,6 +82,9 @@ fn Core.pass_turn(edit self) {
 }
 
 fn Core.run_task(edit self, index: Size, budget: Size) -> Size {
+  proved require @is_sound() and index < @tasks.size and @tasks[index].state is not :waiting(_)
+  claim @is_sound()
+
   if @tasks[index].state is :new(routine, input) {
     @tasks[index].state = :ready
     @enter(index, routine, input)
