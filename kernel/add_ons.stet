@@ -33,6 +33,8 @@ type Transaction {
   freed_mark: Size,
   ticks: Quota,
   changes: Quota,
+  // The locks that its task held when it began.
+  held_before: ProofOnly<List<u32>>,
 }
 
 // Returns the add-on that should handle a task's call, if any should. An add-on that calls its own
@@ -58,12 +60,16 @@ fn Core.begin(edit self, index: Size, add_on: Size, input: Int) {
     freed_mark: task.freed.size,
     ticks: quota(task.ticks_used + allowance.ticks, outer?.ticks),
     changes: quota(task.undo.size() + allowance.changes, outer?.changes),
+    held_before: proof_only(task.held),
   }
 
   task.transactions.push(transaction)
 }
 
 fn Core.commit(edit self, index: Size) {
+  proved require @is_sound()
+  claim @is_sound()
+
   edit task = @tasks[index]
   task.transactions.pop()
   if task.transactions.is_empty() {
@@ -91,6 +97,14 @@ fn Core.abort(edit self, index: Size, level: Size, take reason: Reason) {
 
   claim @is_sound()
 
+  // The task is left with exactly the locks that it had when the add-on began, and waits for none.
+  spec aborted = (old @tasks)[index].transactions[level]
+  claim every region: u32 {
+    holds(@memory.areas, index, region) == aborted.held_before.has(region)
+  }
+
+  claim @is_ready(index)
+
   for inner in reverse level + 1..@tasks[index].transactions.size {
     @report_abort(index, inner, :caller_aborted)
   }
@@ -111,6 +125,12 @@ fn Core.abort(edit self, index: Size, level: Size, take reason: Reason) {
 fn Core.roll_back(edit self, index: Size, level: Size) {
   proved require @is_sound()
   claim @is_sound()
+  spec was = (old @tasks)[index]
+  claim identical(@tasks[index].transactions, was.transactions[..level])
+  claim @tasks[index].held == was.held and @tasks[index].frames == was.frames
+  claim every region in was.held[was.transactions[level].held_before.size..] {
+    @memory.areas[region].pinned_by is none
+  }
 
   edit task = @tasks[index]
   transaction = task.transactions[level]

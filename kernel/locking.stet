@@ -60,25 +60,39 @@ fn Core.unlock(edit self, index: Size, region: u32) {
 // Releases the locks in a task's record from this position on. Those that are pinned stay in the
 // record, where they now belong to the caller.
 fn Core.release_from(edit self, index: Size, first_lock: Size) {
-  proved require @is_sound() and @is_ready(index)
+  proved require @is_sound() and @is_ready(index) and first_lock <= @tasks[index].held.size
+  proved require every frame in @tasks[index].frames { frame.first_lock <= first_lock }
+  spec was = (old @tasks)[index]
   claim @is_sound() and @tasks.size == old @tasks.size
-  claim identical(@tasks[index], Task { ..(old @tasks)[index], held: @tasks[index].held })
+  claim identical(@tasks[index], Task { ..was, held: @tasks[index].held })
+  claim was.held[..first_lock].is_prefix_of(@tasks[index].held)
+  claim if every region in was.held[first_lock..] {
+    (old @memory).areas[region].pinned_by is none
+  } {
+    @tasks[index].held.size == first_lock
+  }
 
-  var kept = first_lock
-  for position in first_lock..@tasks[index].held.size {
+  for position in reverse first_lock..@tasks[index].held.size {
     invariant @is_sound() and @tasks.size == old @tasks.size
-    invariant identical(@tasks[index], Task { ..(old @tasks)[index], held: @tasks[index].held })
+    invariant identical(@tasks[index], Task { ..was, held: @tasks[index].held })
+    invariant was.held[..position].is_prefix_of(@tasks[index].held)
+    invariant @memory.areas.size == old @memory.areas.size
+    invariant every region, area in @memory.areas {
+      area.pinned_by == (old @memory).areas[region].pinned_by
+    }
+
+    invariant if every region in was.held[first_lock..] {
+      (old @memory).areas[region].pinned_by is none
+    } {
+      @tasks[index].held.size == position
+    }
 
     region = @tasks[index].held[position]
     if @memory.areas[region].pinned_by is none {
+      @tasks[index].held.swap_remove(position)
       @release(region)
-    } else {
-      @tasks[index].held[kept] = region
-      kept += 1
     }
   }
-
-  @tasks[index].held.truncate(kept)
 }
 
 fn Core.release(edit self, region: u32) {

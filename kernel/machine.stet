@@ -1,6 +1,6 @@
 // The interpreter's inner loop. It runs one frame until it needs the kernel or its ticks are spent.
 import ./heap
-import ./memory { Area, Memory }
+import ./memory { Area, Memory, only_pinned }
 import ./script { Call, Instruction, Slot }
 import ./undo { UndoLog }
 
@@ -55,9 +55,20 @@ pub fn execute(
   edit undo: UndoLog,
   limits: Limits,
 ) -> Stop {
+  claim only_pinned((old memory).areas, memory.areas, limits.task, (old undo).size(), undo.size())
+  claim undo.size() >= (old undo).size()
+  claim if limits.undo_entries is none { undo.size() == (old undo).size() }
+  claim if result.trap is :allocate(region, _) | :free(region, _) {
+    region < memory.areas.size and memory.areas[region].lock.holder == limits.task
+  }
+
   var position = start, ticks: Size = 0
   task = limits.task
   while ticks < limits.ticks {
+    invariant only_pinned((old memory).areas, memory.areas, task, (old undo).size(), undo.size())
+    invariant undo.size() >= (old undo).size()
+    invariant if limits.undo_entries is none { undo.size() == (old undo).size() }
+
     ticks += 1
     var next = position + 1
     {

@@ -13,7 +13,7 @@ type Task {
   frames: List<Frame> = [],
   // The frames' slots, end to end.
   slots: List<Int> = [],
-  // The regions whose locks it holds, in the order in which it took them.
+  // The regions whose locks it holds, with each frame's after its caller's.
   held: List<u32> = [],
   // The add-ons that it's inside, outermost first.
   transactions: List<Transaction> = [],
