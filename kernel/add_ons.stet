@@ -33,7 +33,8 @@ type Transaction {
   freed_mark: Size,
   ticks: Quota,
   changes: Quota,
-  // The locks that its task held when it began.
+  // For proofs, its task's count of ticks when it began, and the locks that the task held.
+  ticks_before: ProofOnly<Int>,
   held_before: ProofOnly<List<u32>>,
 }
 
@@ -60,6 +61,7 @@ fn Core.begin(edit self, index: Size, add_on: Size, input: Int) {
     freed_mark: task.freed.size,
     ticks: quota(task.ticks_used + allowance.ticks, outer?.ticks),
     changes: quota(task.undo.size() + allowance.changes, outer?.changes),
+    ticks_before: proof_only(task.ticks_used),
     held_before: proof_only(task.held),
   }
 
@@ -83,6 +85,19 @@ fn Core.commit(edit self, index: Size) {
 // starts the built-in script in its place.
 fn Core.abort(edit self, index: Size, level: Size, take reason: Reason) {
   proved require @is_sound()
+
+  // An add-on is only aborted for its allowance once it has used all of it.
+  proved require index < @tasks.size and level < @tasks[index].transactions.size
+  proved require if reason is :undo_log_full | :out_of_ticks {
+    task = @tasks[index]
+    culprit = task.transactions[level]
+    allowance = @add_ons[culprit.add_on].allowance
+    match reason {
+      :undo_log_full => task.undo.size() - culprit.undo_mark == allowance.changes
+      :out_of_ticks => task.ticks_used - culprit.ticks_before == allowance.ticks
+      else => true
+    }
+  }
 
   // Wherever it comes from, an abort for hogging is of a task that holds the lock which it names,
   // while another task is waiting for that lock, and once its timer has run for the whole limit.
@@ -144,6 +159,7 @@ fn Core.roll_back(edit self, index: Size, level: Size) {
 fn Core.abort_for_full_log(edit self, index: Size) {
   proved require @is_sound()
   claim @is_sound()
+  proved require index < @tasks.size and @tasks[index].log_is_full()
 
   task = @tasks[index]
   level = task.transactions.find_last_where(each => task.undo.size() >= each.changes.own)
@@ -154,6 +170,7 @@ fn Core.abort_for_full_log(edit self, index: Size) {
 fn Core.abort_if_out_of_ticks(edit self, index: Size) {
   proved require @is_sound()
   claim @is_sound()
+  claim every each in @tasks[index].transactions { @tasks[index].ticks_used < each.ticks.own }
 
   while @tasks[index].ticks_left() == 0 {
     task = @tasks[index]

@@ -57,7 +57,9 @@ pub fn execute(
 ) -> Stop {
   claim only_pinned((old memory).areas, memory.areas, limits.task, (old undo).size(), undo.size())
   claim undo.size() >= (old undo).size()
-  claim if limits.undo_entries is none { undo.size() == (old undo).size() }
+  claim undo.size() <= max((old undo).size(), limits.undo_entries else 0)
+  claim if result.trap is :log_full { limits.undo_entries is some(limit) and undo.size() >= limit }
+  claim result.ticks <= limits.ticks
   claim if result.trap is :allocate(region, _) | :free(region, _) {
     region < memory.areas.size and memory.areas[region].lock.holder == limits.task
   }
@@ -67,7 +69,7 @@ pub fn execute(
   while ticks < limits.ticks {
     invariant only_pinned((old memory).areas, memory.areas, task, (old undo).size(), undo.size())
     invariant undo.size() >= (old undo).size()
-    invariant if limits.undo_entries is none { undo.size() == (old undo).size() }
+    invariant undo.size() <= max((old undo).size(), limits.undo_entries else 0)
 
     ticks += 1
     var next = position + 1
