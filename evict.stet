@@ -10,17 +10,19 @@ part kernel/blocks
 part kernel/calls
 part kernel/events
 part kernel/locking
-part kernel/rules
+part kernel/rules/data
+part kernel/rules/tasks
 part kernel/scheduler
 part kernel/watchdog
+part proofs/blocks
 
 import bitset { BitSet }
 
-import ./kernel/heap
+import ./kernel/heap { Heap }
 import ./kernel/machine
 import ./kernel/memory { Area, Memory }
 import ./kernel/script { Names, Script }
-import ./kernel/undo { UndoLog }
+import ./kernel/undo { Entry, UndoLog }
 
 pub type BadScript = script.BadScript
 pub type Mistake = script.Mistake
@@ -191,7 +193,19 @@ pub fn Kernel.run(edit self, ticks: Size) -> List<Event> {
 }
 
 // Whether every task has ended.
-pub fn Kernel.is_idle(self) -> Bool { @core.turns.is_empty() }
+pub fn Kernel.is_idle(self) -> Bool {
+  // Once every task has ended, no lock is held, and each block is in the pool or in a region.
+  claim if result {
+    (every area in @core.memory.areas { area.lock.holder is none })
+      and every block in 1..=@core.memory.heap.blocks {
+        if @core.memory.heap.home(block) is some(region) {
+          @core.memory.has_block_in(region, block)
+        }
+      }
+  }
+
+  @core.turns.is_empty()
+}
 
 // Returns a word of a region, or none if the index is out of bounds. It leaves out any change that
 // may still be undone, so it's safe to act on at any time.

@@ -120,6 +120,13 @@ fn Core.abort(edit self, index: Size, level: Size, take reason: Reason) {
 
   claim @is_ready(index)
 
+  // Each block that it or its callees allocated is back in the pool, and no other block has moved.
+  claim has_taken_back(
+    (old @memory).heap,
+    @memory.heap,
+    (old @tasks)[index].allocated[aborted.allocated_mark..],
+  )
+
   for inner in reverse level + 1..@tasks[index].transactions.size {
     @report_abort(index, inner, :caller_aborted)
   }
@@ -147,19 +154,29 @@ fn Core.roll_back(edit self, index: Size, level: Size) {
     @memory.areas[region].pinned_by is none
   }
 
+  claim has_taken_back(
+    (old @memory).heap,
+    @memory.heap,
+    was.allocated[was.transactions[level].allocated_mark..],
+  )
+
   edit task = @tasks[index]
   transaction = task.transactions[level]
   task.undo.roll_back(edit @memory.words, transaction.undo_mark)
   @memory.unpin(task.held, transaction.undo_mark)
   task.transactions.truncate(level)
   @roll_back_blocks(index, transaction)
+  prove locks_are_right(@tasks, @memory.areas)
+  prove calls_are_right(@tasks, @add_ons)
+  prove logs_are_right(@tasks, @memory)
+  prove blocks_are_right(@tasks, @memory)
 }
 
 // The innermost add-on that has no room goes first, since undoing it may give its callers enough.
 fn Core.abort_for_full_log(edit self, index: Size) {
   proved require @is_sound()
-  claim @is_sound()
   proved require index < @tasks.size and @tasks[index].log_is_full()
+  claim @is_sound()
 
   task = @tasks[index]
   level = task.transactions.find_last_where(each => task.undo.size() >= each.changes.own)

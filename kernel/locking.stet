@@ -52,8 +52,7 @@ fn Core.unlock(edit self, index: Size, region: u32) {
 
   // A callee can't release a lock that its caller is relying on.
   if position >= task.frame().first_lock and @memory.areas[region].pinned_by is none {
-    task.held.remove(position)
-    @release(region)
+    @release(index, position)
   }
 }
 
@@ -72,10 +71,13 @@ fn Core.release_from(edit self, index: Size, first_lock: Size) {
     @tasks[index].held.size == first_lock
   }
 
+  claim identical(@memory, Memory { ..old @memory, areas: @memory.areas })
+
   for position in reverse first_lock..@tasks[index].held.size {
     invariant @is_sound() and @tasks.size == old @tasks.size
     invariant identical(@tasks[index], Task { ..was, held: @tasks[index].held })
     invariant was.held[..position].is_prefix_of(@tasks[index].held)
+    invariant identical(@memory, Memory { ..old @memory, areas: @memory.areas })
     invariant @memory.areas.size == old @memory.areas.size
     invariant every region, area in @memory.areas {
       area.pinned_by == (old @memory).areas[region].pinned_by
@@ -88,20 +90,36 @@ fn Core.release_from(edit self, index: Size, first_lock: Size) {
     }
 
     region = @tasks[index].held[position]
-    if @memory.areas[region].pinned_by is none {
-      @tasks[index].held.swap_remove(position)
-      @release(region)
-    }
+    if @memory.areas[region].pinned_by is none { @release(index, position) }
   }
 }
 
-fn Core.release(edit self, region: u32) {
+// Releases the lock at this position of a task's record, and hands it to the next in its queue.
+fn Core.release(edit self, index: Size, position: Size) {
+  proved require @is_sound() and @is_ready(index) and position < @tasks[index].held.size
+  proved require every frame in @tasks[index].frames { frame.first_lock <= position }
+  proved require @memory.areas[@tasks[index].held[position]].pinned_by is none
+  spec was = (old @tasks)[index]
+  claim @is_sound() and @tasks.size == old @tasks.size
+  claim identical(@tasks[index], Task { ..was, held: @tasks[index].held })
+  claim @tasks[index].held.size == was.held.size - 1
+    and was.held[..position].is_prefix_of(@tasks[index].held)
+  claim @memory.areas.size == old @memory.areas.size
+  claim every at, area in @memory.areas { area.pinned_by == (old @memory).areas[at].pinned_by }
+  claim identical(@memory, Memory { ..old @memory, areas: @memory.areas })
+
+  region = @tasks[index].held.swap_remove(position)
   if @memory.areas[region].lock.release(@now) is some(next) { @tasks[next].receive_lock(region) }
+  prove locks_are_right(@tasks, @memory.areas)
+  prove calls_are_right(@tasks, @add_ons)
+  prove logs_are_right(@tasks, @memory)
+  prove blocks_are_right(@tasks, @memory)
 }
 
 fn Core.stop_waiting(edit self, index: Size) {
   proved require @is_sound()
   claim @is_sound()
+  claim identical(@memory, Memory { ..old @memory, areas: @memory.areas })
 
   :waiting(region) = @tasks[index].state else return
   @memory.areas[region].lock.stop_waiting(index)

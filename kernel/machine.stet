@@ -1,6 +1,6 @@
 // The interpreter's inner loop. It runs one frame until it needs the kernel or its ticks are spent.
 import ./heap
-import ./memory { Area, Memory, only_pinned }
+import ./memory { Area, Memory, only_stored }
 import ./script { Call, Instruction, Slot }
 import ./undo { UndoLog }
 
@@ -55,8 +55,8 @@ pub fn execute(
   edit undo: UndoLog,
   limits: Limits,
 ) -> Stop {
-  claim only_pinned((old memory).areas, memory.areas, limits.task, (old undo).size(), undo.size())
-  claim undo.size() >= (old undo).size()
+  proved require memory.is_laid_out() and memory.pins_are_within(limits.task, undo)
+  claim only_stored(old memory, old undo, memory, undo, limits.task)
   claim undo.size() <= max((old undo).size(), limits.undo_entries else 0)
   claim if result.trap is :log_full { limits.undo_entries is some(limit) and undo.size() >= limit }
   claim result.ticks <= limits.ticks
@@ -64,11 +64,12 @@ pub fn execute(
     region < memory.areas.size and memory.areas[region].lock.holder == limits.task
   }
 
+  claim if result.trap is :free(region, block) { memory.has_block_in(region, block) }
+
   var position = start, ticks: Size = 0
   task = limits.task
   while ticks < limits.ticks {
-    invariant only_pinned((old memory).areas, memory.areas, task, (old undo).size(), undo.size())
-    invariant undo.size() >= (old undo).size()
+    invariant only_stored(old memory, old undo, memory, undo, task)
     invariant undo.size() <= max((old undo).size(), limits.undo_entries else 0)
 
     ticks += 1

@@ -1,5 +1,7 @@
 // Kernel data, which is one list of words that holds the heap and then each region. A region has a
 // lock, which covers its own words and the blocks that were allocated in it.
+part rules/layout
+
 import ./heap { Heap }
 import ./lock { Lock }
 import ./undo { UndoLog }
@@ -14,14 +16,27 @@ pub data Area {
   pinned_by: Size? = none,
 }
 
-pub data Memory { words: List<Int>, heap: Heap, areas: List<Area> = [] }
+pub data Memory {
+  words: List<Int>,
+  heap: Heap,
+  areas: List<Area> = [],
+  // For proofs, the region that each word after the heap was added with.
+  added_with: ProofOnly<List<Size>>,
+}
 
 pub fn Memory.new(blocks: Size, block_words: Size) -> Memory {
+  claim result.is_laid_out()
+
   pool = Heap(blocks, block_words)
-  Memory { words: List.filled(pool.total_words(), heap.unused), heap: pool }
+  words = List.filled(pool.total_words(), heap.unused)
+  Memory { added_with: proof_only(words.map(_ => 0)), words, heap: pool }
 }
 
 pub fn Memory.add_area(edit self, name: Str, contents: [Int], time_limit: Size) {
+  proved require @is_laid_out()
+  claim @is_laid_out()
+
+  @added_with = proof_only(@added_with + contents.map(_ => @areas.size))
   @areas.push(Area { name, base: @words.size, size: contents.size, lock: Lock(time_limit) })
   @words.extend(contents)
 }
@@ -69,19 +84,5 @@ pub fn Memory.unpin(edit self, held: [u32], undo_size: Size) {
   for region in held {
     edit area = @areas[region]
     if area.pinned_by is some(entry) and entry >= undo_size { area.pinned_by = none }
-  }
-}
-
-// Writes by this task took memory from one state to the other. They've left the locks alone, and
-// have only pinned the task's own, by entries in this part of its log.
-pub spec fn only_pinned(before: [Area], after: [Area], task: Size, from: Int, to: Int) -> Bool {
-  after.size == before.size and every region, area in after {
-    was = before[region]
-    identical(area, Area { ..was, pinned_by: area.pinned_by })
-      and (area.pinned_by == was.pinned_by
-        or (was.pinned_by is none
-          and area.lock.holder == task
-          and area.pinned_by is some(entry)
-          and from <= entry < to))
   }
 }

@@ -19,8 +19,8 @@ type Task {
   transactions: List<Transaction> = [],
   undo: UndoLog = UndoLog(),
   // The blocks that those add-ons have allocated, and have freed.
-  allocated: List<Size> = [],
-  freed: List<Size> = [],
+  allocated: List<BlockChange> = [],
+  freed: List<BlockChange> = [],
   // Only differences in this count matter, so it carries on when the Task is reused.
   ticks_used: Int = 0,
 }
@@ -90,6 +90,40 @@ fn Core.run_task(edit self, index: Size, budget: Size) -> Size {
     @enter(index, routine, input)
   }
 
+  stop = @interpret(index, budget)
+  match stop.trap {
+    :out_of_ticks => {}
+    :log_full => @abort_for_full_log(index)
+    :fault(fault) => @handle_fault(index, fault)
+    :allocate(region, to) => if @allocate(index, region) is some(block) {
+      @tasks[index].slot(to) = block
+      @tasks[index].complete_instruction()
+    }
+    :free(region, block) => @free(index, region, block)
+    :lock(region) => @lock(index, region)
+    :unlock(region) => @unlock(index, region)
+    :call(call) => {
+      @tasks[index].frame().result_slot = call.to
+      @enter(index, call.routine, @tasks[index].slot(call.input))
+    }
+    :finish(result) => @leave(index, result)
+  }
+
+  @abort_if_out_of_ticks(index)
+  stop.ticks
+}
+
+// Runs a task's innermost frame until it needs the kernel, within the limits of all of its add-ons.
+inline fn Core.interpret(edit self, index: Size, budget: Size) -> machine.Stop {
+  proved require @is_sound() and index < @tasks.size and @tasks[index].state is not :waiting(_)
+  claim @is_sound() and @is_ready(index) and not @tasks[index].frames.is_empty()
+  claim if result.trap is :log_full { @tasks[index].log_is_full() }
+  claim if result.trap is :allocate(region, _) | :free(region, _) {
+    holds(@memory.areas, index, region)
+  }
+
+  claim if result.trap is :free(region, block) { @memory.has_block_in(region, block) }
+
   edit task = @tasks[index]
   limits = machine.Limits {
     task: index,
@@ -111,24 +145,9 @@ fn Core.run_task(edit self, index: Size, budget: Size) -> Size {
   task.ticks_used += stop.ticks
   @now += stop.ticks
 
-  match stop.trap {
-    :out_of_ticks => {}
-    :log_full => @abort_for_full_log(index)
-    :fault(fault) => @handle_fault(index, fault)
-    :allocate(region, to) => if @allocate(index, region) is some(block) {
-      @tasks[index].slot(to) = block
-      @tasks[index].complete_instruction()
-    }
-    :free(region, block) => @free(index, region, block)
-    :lock(region) => @lock(index, region)
-    :unlock(region) => @unlock(index, region)
-    :call(call) => {
-      frame.result_slot = call.to
-      @enter(index, call.routine, task.slots[frame.base + call.input])
-    }
-    :finish(result) => @leave(index, result)
-  }
-
-  @abort_if_out_of_ticks(index)
-  stop.ticks
+  prove locks_are_right(@tasks, @memory.areas)
+  prove calls_are_right(@tasks, @add_ons)
+  prove logs_are_right(@tasks, @memory)
+  prove blocks_are_right(@tasks, @memory)
+  stop
 }

@@ -3,9 +3,9 @@
 // Nested add-ons share their task's log. Each remembers the size that the log had when it began,
 // which is called its mark, and rolling back to a mark undoes only what came after it.
 
-data Entry { address: Size, value: Int }
+pub data Entry { address: Size, value: Int }
 
-pub type UndoLog { entries: List<Entry> = [] }
+pub type UndoLog { pub readonly entries: List<Entry> = [] }
 
 pub fn UndoLog.new() -> UndoLog { UndoLog {} }
 
@@ -17,7 +17,8 @@ pub fn UndoLog.write(edit self, edit words: [Int], address: Size, value: Int, li
   require address < words.size
   claim result == ((old self).size() < limit)
   claim if result {
-    words[address] == value and @size() == (old self).size() + 1
+    words[address] == value
+      and @entries == old @entries + [Entry { address, value: (old words)[address] }]
   } else {
     words == old words and identical(self, old self)
   }
@@ -42,6 +43,18 @@ pub fn UndoLog.roll_back(edit self, edit words: [Int], mark: Size) {
   require mark <= @size()
   claim @entries == (old @entries)[..mark]
   claim every at in 0..words.size { words[at] == (old self).value_at(mark, at, (old words)[at]) }
+
+  // That's the value in the word's first entry since the mark, if it has one.
+  claim every at, word in words {
+    if (old @entries)[mark..].any(entry => entry.address == at) {
+      any first in mark..old @entries.size {
+        (old @entries)[first] == Entry { address: at, value: word }
+          and every i in mark..first { (old @entries)[i].address != at }
+      }
+    } else {
+      word == (old words)[at]
+    }
+  }
 
   for i in reverse mark..@entries.size {
     // Each pass takes the words back to how they were one entry earlier.
