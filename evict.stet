@@ -84,6 +84,8 @@ pub type Kernel {
 type Core {
   settings: Settings,
   memory: Memory,
+  // For proofs, what memory's words would be if no unfinished add-on had changed them.
+  committed: ProofOnly<List<Int>>,
   // For each block in use, the add-on whose allowance it counts against.
   charged_to: List<Size?>,
   scripts: List<Script> = [],
@@ -104,9 +106,11 @@ type Core {
 }
 
 pub fn Kernel.new(settings: Settings = Settings {}) -> Kernel {
+  memory = Memory(settings.blocks, settings.block_words)
   core = Core {
     settings,
-    memory: Memory(settings.blocks, settings.block_words),
+    committed: proof_only(memory.words),
+    memory,
     charged_to: List.filled(settings.blocks, none),
     turn_left: settings.turn,
   }
@@ -120,6 +124,7 @@ pub fn Kernel.add_region(edit self, name: Str, contents: [Int], time_limit: Tick
     fails BadName {
   index = next_index(@names.regions, name)
   @core.memory.add_area(name, contents, time_limit)
+  @core.committed = proof_only(@core.committed + contents)
   @names.regions[name] = index
   Region { index }
 }
@@ -210,6 +215,10 @@ pub fn Kernel.is_idle(self) -> Bool {
 // Returns a word of a region, or none if the index is out of bounds. It leaves out any change that
 // may still be undone, so it's safe to act on at any time.
 pub fn Kernel.word(self, region: Region, index: Int) -> Int? {
+  spec place = @core.memory.areas[region.index]
+  claim result
+    == if 0 <= index < place.size { some(@core.committed[place.base + index]) } else { none }
+
   area = @core.memory.areas[region.index]
   if not 0 <= index < area.size { return none }
   @committed_word(region, area.base + index)
@@ -217,8 +226,19 @@ pub fn Kernel.word(self, region: Region, index: Int) -> Int? {
 
 // Like word, for a block. It's also none if the block isn't allocated in that region.
 pub fn Kernel.block_word(self, region: Region, block: Int, index: Int) -> Int? {
+  spec layout = @core.memory.heap
+  claim result
+    == if layout.has_block(block)
+        and @core.committed[layout.header(block)] == heap.header_for(region.index)
+        and 0 <= index < layout.block_words {
+          @core.committed.get(layout.header(block) + 1 + index)
+        } else {
+          none
+        }
+
   pool = @core.memory.heap
   if not pool.has_block(block) { return none }
+  proof @core.committed_header_is_right(block)
   header = @committed_word(region, pool.header_address(block))
   if header != heap.header_for(region.index) { return none }
   @committed_word(region, try pool.word_address(block, index))

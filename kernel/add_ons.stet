@@ -33,7 +33,8 @@ type Transaction {
   freed_mark: Size,
   ticks: Quota,
   changes: Quota,
-  // For proofs, its task's count of ticks when it began, and the locks that the task held.
+  // For proofs, what there was when it began: kernel data, and its task's ticks and locks.
+  words_before: ProofOnly<List<Int>>,
   ticks_before: ProofOnly<Int>,
   held_before: ProofOnly<List<u32>>,
 }
@@ -61,6 +62,7 @@ fn Core.begin(edit self, index: Size, add_on: Size, input: Int) {
     freed_mark: task.freed.size,
     ticks: quota(task.ticks_used + allowance.ticks, outer?.ticks),
     changes: quota(task.undo.size() + allowance.changes, outer?.changes),
+    words_before: proof_only(@memory.words),
     ticks_before: proof_only(task.ticks_used),
     held_before: proof_only(task.held),
   }
@@ -76,7 +78,8 @@ fn Core.commit(edit self, index: Size) {
   task.transactions.pop()
   if task.transactions.is_empty() {
     task.undo.commit()
-    @memory.unpin(task.held, 0)
+    @note_committed(index)
+    @memory.unpin(@tasks[index].held, 0)
     @commit_blocks(index)
   }
 }
@@ -127,6 +130,9 @@ fn Core.abort(edit self, index: Size, level: Size, take reason: Reason) {
     (old @tasks)[index].allocated[aborted.allocated_mark..],
   )
 
+  // Kernel data is restored exactly, and nothing that was committed is lost.
+  claim (old self).is_undone_in(@memory.words, index, level) and @committed == old @committed
+
   for inner in reverse level + 1..@tasks[index].transactions.size {
     @report_abort(index, inner, :caller_aborted)
   }
@@ -146,6 +152,7 @@ fn Core.abort(edit self, index: Size, level: Size, take reason: Reason) {
 
 fn Core.roll_back(edit self, index: Size, level: Size) {
   proved require @is_sound()
+  proved require index < @tasks.size and level < @tasks[index].transactions.size
   claim @is_sound()
   spec was = (old @tasks)[index]
   claim identical(@tasks[index].transactions, was.transactions[..level])
@@ -159,6 +166,15 @@ fn Core.roll_back(edit self, index: Size, level: Size) {
     @memory.heap,
     was.allocated[was.transactions[level].allocated_mark..],
   )
+  claim (old self).is_undone_in(@memory.words, index, level) by {
+    prove every address, word in (old @memory).words {
+      mark = was.transactions[level].undo_mark
+      was.undo.had_changed(address, mark)
+        or was.undo.value_at(mark, address, word) == was.undo.value_at(0, address, word)
+    } by {
+      was.undo.was_unchanged(was.transactions[level].undo_mark, address, word)
+    }
+  }
 
   edit task = @tasks[index]
   transaction = task.transactions[level]
@@ -170,6 +186,8 @@ fn Core.roll_back(edit self, index: Size, level: Size) {
   prove calls_are_right(@tasks, @add_ons)
   prove logs_are_right(@tasks, @memory)
   prove blocks_are_right(@tasks, @memory)
+  prove logs_lead_to(@committed, @tasks, @memory)
+  prove every one in @tasks { one.keeps_callers_work(@memory.words) }
 }
 
 // The innermost add-on that has no room goes first, since undoing it may give its callers enough.

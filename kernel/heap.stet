@@ -81,6 +81,7 @@ pub fn Heap.header_address(self, block: Int) -> Size {
 pub fn Heap.word_address(self, block: Int, index: Int) -> Size? {
   claim (result is not none) == (0 <= index < @block_words)
   claim if result is some(address) { @block_at(address) == block and address != @header(block) }
+  claim if result is some(address) { address == @header(block) + 1 + index }
 
   if 0 <= index < @block_words { @header_address(block) + 1 + index } else { none }
 }

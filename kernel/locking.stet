@@ -114,6 +114,8 @@ fn Core.release(edit self, index: Size, position: Size) {
   prove calls_are_right(@tasks, @add_ons)
   prove logs_are_right(@tasks, @memory)
   prove blocks_are_right(@tasks, @memory)
+  prove logs_lead_to(@committed, @tasks, @memory)
+  prove every one in @tasks { one.keeps_callers_work(@memory.words) }
 }
 
 fn Core.stop_waiting(edit self, index: Size) {

@@ -66,10 +66,19 @@ pub fn execute(
 
   claim if result.trap is :free(region, block) { memory.has_block_in(region, block) }
 
+  // Inside an add-on, it changes nothing that it can't undo.
+  claim if limits.undo_entries is not none {
+    undo.agrees_with(memory.words, old undo, (old memory).words, up_to: (old undo).size())
+  }
+
   var position = start, ticks: Size = 0
   task = limits.task
   while ticks < limits.ticks {
     invariant only_stored(old memory, old undo, memory, undo, task)
+    invariant if limits.undo_entries is not none {
+      undo.agrees_with(memory.words, old undo, (old memory).words, up_to: (old undo).size())
+    }
+
     invariant undo.size() <= max((old undo).size(), limits.undo_entries else 0)
 
     ticks += 1

@@ -144,10 +144,13 @@ inline fn Core.interpret(edit self, index: Size, budget: Size) -> machine.Stop {
   frame.position = stop.position
   task.ticks_used += stop.ticks
   @now += stop.ticks
+  if limits.undo_entries is none { @note_committed(index) }
 
   prove locks_are_right(@tasks, @memory.areas)
   prove calls_are_right(@tasks, @add_ons)
   prove logs_are_right(@tasks, @memory)
   prove blocks_are_right(@tasks, @memory)
+  prove logs_lead_to(@committed, @tasks, @memory)
+  prove every one in @tasks { one.keeps_callers_work(@memory.words) }
   stop
 }

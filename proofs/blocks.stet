@@ -71,3 +71,15 @@ proof fn Core.nobody_has_changed(self, block: Size) {
 
   claim @memory.words[@memory.heap.header(block)] == heap.unused
 }
+
+// A block's committed header can only name the region that it was taken for.
+proof fn Core.committed_header_is_right(self, block: Int) {
+  require @is_sound() and @memory.heap.has_block(block)
+
+  address = @memory.heap.header(block)
+  claim @committed[address] == heap.unused or @memory.names_home(block, @committed[address])
+
+  if @memory.holder_at(address) is some(holder) {
+    @tasks[holder].undo.invents_nothing(0, address, @memory.words[address])
+  }
+}
