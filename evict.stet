@@ -12,6 +12,7 @@ part kernel/events
 part kernel/locking
 part kernel/rules/data
 part kernel/rules/tasks
+part kernel/rules/time
 part kernel/scheduler
 part kernel/watchdog
 part proofs/blocks
@@ -19,6 +20,7 @@ part proofs/blocks
 import bitset { BitSet }
 
 import ./kernel/heap { Heap }
+import ./kernel/lock { Lock }
 import ./kernel/machine
 import ./kernel/memory { Area, Memory }
 import ./kernel/script { Names, Script }
@@ -77,7 +79,9 @@ pub type Kernel {
   pub readonly now: Int = 0,
 }
   claim @now == @core.now
-  claim @core.is_sound()
+  claim @core.is_sound() and @core.is_up_to_date()
+  // Whenever run returns, no add-on is still in a task's way at the end of a lock's time limit.
+  claim @core.has_no_hog() or @now == Int.max_value()
 
 // All that changes as tasks run. It's apart from Kernel, whose claims have to hold whenever it's
 // passed to a function, so that a helper can do just a part of a change.
@@ -101,6 +105,8 @@ type Core {
   // The regions whose locks may have waiters, and when to look at them next.
   watched: BitSet = BitSet(),
   next_check: Int = Int.max_value(),
+  // For proofs, the first region that evict_hogs has yet to look at, while it's running.
+  unchecked_from: ProofOnly<Int?> = proof_only(none),
   events: List<Event> = [],
   now: Int = 0,
 }

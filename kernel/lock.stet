@@ -27,6 +27,7 @@ pub fn Lock.acquire(edit self, task: Size, now: Int) -> Bool {
   require @holder != task
   claim result == (old @holder is none)
   claim @holder == if result { some(task) } else { old @holder }
+  claim if result { @contended_since == old @contended_since }
   claim @queue() == if result { (old self).queue() } else { (old self).queue() + [task] }
 
   // A newcomer starts the time limit, and can't restart it.

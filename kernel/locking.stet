@@ -4,6 +4,7 @@ part of evict
 fn Core.lock(edit self, index: Size, region: u32) {
   proved require @is_sound() and @is_ready(index)
   claim @is_sound()
+  claim @next_check == old @next_check or @next_check > @now
 
   holder = @memory.areas[region].lock.holder
   if holder == index {
@@ -12,9 +13,18 @@ fn Core.lock(edit self, index: Size, region: u32) {
     @handle_fault(index, :deadlock)
   } else if @memory.areas[region].lock.acquire(index, @now) {
     @tasks[index].receive_lock(region)
+    prove not @memory.areas[region].lock.has_waiter() by {
+      prove every task: Size { @memory.areas[region].lock.times_queued(task) == 0 }
+      prove if @memory.areas[region].lock.queue().first() is some(first) {
+        @memory.areas[region].lock.times_queued(first) > 0
+      }
+    }
+
+    prove @timers_are_right()
   } else {
     @tasks[index].state = :waiting(region)
     @watch(region)
+    prove @timers_are_right()
   }
 }
 
@@ -72,13 +82,14 @@ fn Core.release_from(edit self, index: Size, first_lock: Size) {
   }
 
   claim identical(@memory, Memory { ..old @memory, areas: @memory.areas })
+  claim restarted_timers((old @memory).areas, @memory.areas, @now)
 
   for position in reverse first_lock..@tasks[index].held.size {
     invariant @is_sound() and @tasks.size == old @tasks.size
     invariant identical(@tasks[index], Task { ..was, held: @tasks[index].held })
     invariant was.held[..position].is_prefix_of(@tasks[index].held)
     invariant identical(@memory, Memory { ..old @memory, areas: @memory.areas })
-    invariant @memory.areas.size == old @memory.areas.size
+    invariant restarted_timers((old @memory).areas, @memory.areas, @now)
     invariant every region, area in @memory.areas {
       area.pinned_by == (old @memory).areas[region].pinned_by
     }
@@ -107,6 +118,7 @@ fn Core.release(edit self, index: Size, position: Size) {
   claim @memory.areas.size == old @memory.areas.size
   claim every at, area in @memory.areas { area.pinned_by == (old @memory).areas[at].pinned_by }
   claim identical(@memory, Memory { ..old @memory, areas: @memory.areas })
+  claim restarted_timers((old @memory).areas, @memory.areas, @now)
 
   region = @tasks[index].held.swap_remove(position)
   if @memory.areas[region].lock.release(@now) is some(next) { @tasks[next].receive_lock(region) }
@@ -116,6 +128,7 @@ fn Core.release(edit self, index: Size, position: Size) {
   prove blocks_are_right(@tasks, @memory)
   prove logs_lead_to(@committed, @tasks, @memory)
   prove every one in @tasks { one.keeps_callers_work(@memory.words) }
+  prove @timers_are_right()
 }
 
 fn Core.stop_waiting(edit self, index: Size) {

@@ -34,7 +34,9 @@ fn Task.complete_instruction(edit self) { @frame().position += 1 }
 // Runs one task until it needs the kernel or its turn is over, and returns the ticks that passed.
 fn Core.run_slice(edit self, limit: Size) -> Size {
   proved require @is_sound()
+  proved require @is_up_to_date()
   claim @is_sound()
+  claim @is_up_to_date()
 
   budget = min(min(limit, @turn_left), @next_check - @now)
   ticks = if @runner_for(@turns[0]) is some(runner) {
@@ -84,6 +86,8 @@ fn Core.pass_turn(edit self) {
 fn Core.run_task(edit self, index: Size, budget: Size) -> Size {
   proved require @is_sound() and index < @tasks.size and @tasks[index].state is not :waiting(_)
   claim @is_sound()
+  claim @now == old @now + result and result <= budget
+  claim @next_check == old @next_check or @next_check > @now
 
   if @tasks[index].state is :new(routine, input) {
     @tasks[index].state = :ready
@@ -123,6 +127,7 @@ inline fn Core.interpret(edit self, index: Size, budget: Size) -> machine.Stop {
   }
 
   claim if result.trap is :free(region, block) { @memory.has_block_in(region, block) }
+  claim @now == old @now + result.ticks and result.ticks <= budget
 
   edit task = @tasks[index]
   limits = machine.Limits {
@@ -152,5 +157,6 @@ inline fn Core.interpret(edit self, index: Size, budget: Size) -> machine.Stop {
   prove blocks_are_right(@tasks, @memory)
   prove logs_lead_to(@committed, @tasks, @memory)
   prove every one in @tasks { one.keeps_callers_work(@memory.words) }
+  prove @timers_are_right()
   stop
 }

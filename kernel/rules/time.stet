@@ -1,0 +1,60 @@
+// The part of Core.is_sound that's about the locks' time limits.
+part of evict
+
+spec fn Core.timers_are_right(self) -> Bool {
+  @now >= 0
+    and (every area in @memory.areas {
+      area.lock.time_limit >= 1 and area.lock.contended_since <= @now
+    })
+    and (every task in @tasks { task.began_in_time(@memory.areas, @now) })
+    and every region, area in @memory.areas {
+      if area.lock.has_waiter() {
+        @watched.has(region)
+          and (region >= (@unchecked_from else region + 1) or @is_checked_in_time(area.lock))
+      }
+    }
+}
+
+// No add-on began in the future, or after the timer of a lock that it has taken.
+spec fn Task.began_in_time(self, areas: [Area], now: Int) -> Bool {
+  every each in @transactions {
+    @transactions[0].began <= each.began <= now and every position, region in @held {
+      if position >= each.held_before.size
+          and region < areas.size
+          and areas[region].lock.has_waiter() {
+        each.began <= areas[region].lock.contended_since
+      }
+    }
+  }
+}
+
+// The next check comes by this lock's deadline, and soon enough for one that's set from now on.
+spec fn Core.is_checked_in_time(self, lock: Lock) -> Bool {
+  @next_check <= @now + lock.time_limit and if @time_up(lock) is some(time) { @next_check <= time }
+}
+
+// If a lock's holder is inside an add-on, this is one time limit after that add-on began, or after
+// the holder began to keep a task waiting if that was later.
+spec fn Core.time_up(self, lock: Lock) -> Int? {
+  outermost = try (try @tasks.get(try lock.holder)).transactions.first()
+  max(outermost.began, lock.contended_since) + lock.time_limit
+}
+
+// Whether every add-on that has kept a task waiting for a lock's time limit has been aborted.
+spec fn Core.has_no_hog(self) -> Bool {
+  every area in @memory.areas {
+    if area.lock.has_waiter() and @time_up(area.lock) is some(time) { @now < time }
+  }
+}
+
+// Whether no check of the locks is due or under way. The clock can't pass its last tick.
+spec fn Core.is_up_to_date(self) -> Bool {
+  @unchecked_from is none and (@now < @next_check or @next_check == Int.max_value())
+}
+
+// Whether each lock that has changed hands has started its timer again.
+spec fn restarted_timers(before: [Area], after: [Area], now: Int) -> Bool {
+  after.size == before.size and every region, area in after {
+    area.lock.holder == before[region].lock.holder or area.lock.contended_since == now
+  }
+}
