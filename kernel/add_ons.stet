@@ -49,6 +49,9 @@ fn Core.add_on_for(self, index: Size, routine: u32) -> Size? {
 }
 
 fn Core.begin(edit self, index: Size, add_on: Size, input: Int) {
+  // A disabled add-on is never started.
+  proved require if @add_ons.get(add_on) is some(chosen) { not chosen.is_disabled }
+
   edit task = @tasks[index]
   allowance = @add_ons[add_on].allowance
   outer = task.transactions.last()
@@ -73,6 +76,15 @@ fn Core.begin(edit self, index: Size, add_on: Size, input: Int) {
 fn Core.commit(edit self, index: Size) {
   proved require @is_sound()
   claim @is_sound()
+
+  // An add-on that returns has its changes kept, and they're only shown once the outermost one has.
+  claim @memory.words == old @memory.words
+  claim if (old @tasks)[index].transactions.size > 1 { @committed == old @committed }
+  claim if @tasks[index].transactions.is_empty() {
+    every address, word in @memory.words {
+      if (old @memory).is_locked_by(index, address) { @committed[address] == word }
+    }
+  }
 
   edit task = @tasks[index]
   task.transactions.pop()
@@ -134,6 +146,28 @@ fn Core.abort(edit self, index: Size, level: Size, take reason: Reason) {
   claim (old self).is_undone_in(@memory.words, index, level) and @committed == old @committed
   claim restarted_timers((old @memory).areas, @memory.areas, @now)
   claim identical(@tasks[index].transactions, (old @tasks)[index].transactions[..level])
+
+  // No other task loses a lock.
+  claim keeps_others_locks((old @memory).areas, @memory.areas, index)
+
+  // The add-on and each that it had called are reported, and only the add-on can be disabled.
+  spec callees = (old @tasks)[index].transactions.size - level - 1
+  claim (old @events).is_prefix_of(@events) and @events.size == old @events.size + callees + 1
+  claim @events.last() is some(event)
+    and event.what is :aborted(abort)
+    and abort.reason == reason
+    and abort.add_on == (old @add_ons)[aborted.add_on].name
+  claim every at, add_on in @add_ons {
+    add_on.is_disabled
+      == ((old @add_ons)[at].is_disabled or (at == aborted.add_on and reason.disables()))
+  }
+
+  // The routine's built-in script is about to start in its place, with the call's input.
+  spec replaced = (old @tasks)[index].frames[aborted.depth]
+  claim @tasks[index].frames.size == aborted.depth + 1
+  claim @tasks[index].frame().script == @routines[replaced.routine].built_in
+  claim @tasks[index].frame().position == 0
+    and @tasks[index].slot(script.input_slot) == aborted.input
 
   for inner in reverse level + 1..@tasks[index].transactions.size {
     @report_abort(index, inner, :caller_aborted)

@@ -83,12 +83,14 @@ fn Core.release_from(edit self, index: Size, first_lock: Size) {
 
   claim identical(@memory, Memory { ..old @memory, areas: @memory.areas })
   claim restarted_timers((old @memory).areas, @memory.areas, @now)
+  claim keeps_others_locks((old @memory).areas, @memory.areas, index)
 
   for position in reverse first_lock..@tasks[index].held.size {
     invariant @is_sound() and @tasks.size == old @tasks.size
     invariant identical(@tasks[index], Task { ..was, held: @tasks[index].held })
     invariant was.held[..position].is_prefix_of(@tasks[index].held)
     invariant identical(@memory, Memory { ..old @memory, areas: @memory.areas })
+    invariant keeps_others_locks((old @memory).areas, @memory.areas, index)
     invariant restarted_timers((old @memory).areas, @memory.areas, @now)
     invariant every region, area in @memory.areas {
       area.pinned_by == (old @memory).areas[region].pinned_by
@@ -119,6 +121,7 @@ fn Core.release(edit self, index: Size, position: Size) {
   claim every at, area in @memory.areas { area.pinned_by == (old @memory).areas[at].pinned_by }
   claim identical(@memory, Memory { ..old @memory, areas: @memory.areas })
   claim restarted_timers((old @memory).areas, @memory.areas, @now)
+  claim keeps_others_locks((old @memory).areas, @memory.areas, index)
 
   region = @tasks[index].held.swap_remove(position)
   if @memory.areas[region].lock.release(@now) is some(next) { @tasks[next].receive_lock(region) }

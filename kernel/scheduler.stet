@@ -128,6 +128,7 @@ inline fn Core.interpret(edit self, index: Size, budget: Size) -> machine.Stop {
 
   claim if result.trap is :free(region, block) { @memory.has_block_in(region, block) }
   claim @now == old @now + result.ticks and result.ticks <= budget
+  claim if not @tasks[index].transactions.is_empty() { @committed == old @committed }
 
   edit task = @tasks[index]
   limits = machine.Limits {
