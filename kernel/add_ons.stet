@@ -103,13 +103,14 @@ fn Core.abort(edit self, index: Size, level: Size, take reason: Reason) {
 
   // An add-on is only aborted for its allowance once it has used all of it.
   proved require index < @tasks.size and level < @tasks[index].transactions.size
-  proved require if reason is :undo_log_full | :out_of_ticks {
+  proved require if reason is :undo_log_full | :out_of_ticks | :too_many_blocks {
     task = @tasks[index]
     culprit = task.transactions[level]
     allowance = @add_ons[culprit.add_on].allowance
     match reason {
       :undo_log_full => task.undo.size() - culprit.undo_mark == allowance.changes
       :out_of_ticks => task.ticks_used - culprit.ticks_before == allowance.ticks
+      :too_many_blocks => @add_ons[culprit.add_on].blocks_held == allowance.blocks
       else => true
     }
   }

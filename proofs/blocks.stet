@@ -5,11 +5,12 @@ spec fn are_in_use(changes: [BlockChange], pool: Heap) -> Bool {
   are_distinct(changes) and every change in changes { pool.home(change.block) is not none }
 }
 
-// Whether nothing has changed but the heap's pool, and the count of each add-on's blocks.
+// Whether nothing has changed but the heap's pool, and who is charged for blocks.
 spec fn Core.only_recycled(self, before: Core) -> Bool {
   identical(self, Core {
     ..before,
     add_ons: @add_ons,
+    charged_to: @charged_to,
     memory: Memory { ..before.memory, heap: @memory.heap },
   })
     and @add_ons.size == before.add_ons.size
