@@ -86,6 +86,11 @@ fn Core.commit(edit self, index: Size) {
     }
   }
 
+  claim identical(
+    @tasks[index].transactions,
+    (old @tasks)[index].transactions[..max((old @tasks)[index].transactions.size - 1, 0)],
+  )
+
   edit task = @tasks[index]
   task.transactions.pop()
   if task.transactions.is_empty() {

@@ -19,6 +19,19 @@ fn Core.enter(edit self, index: Size, routine: u32, input: Int) {
   proved require not @tasks[index].frames.is_empty() or @tasks[index].held.is_empty()
   claim @is_sound()
 
+  // An add-on's script only starts inside a transaction of its own, which notes how things stand.
+  spec was = (old @tasks)[index]
+  claim if @tasks[index].transactions.get(was.transactions.size) is some(begun) {
+    @routines[routine].add_on == begun.add_on
+      and @tasks[index].frame().script == @add_ons[begun.add_on].script
+      and (begun.depth, begun.input, begun.began) == (was.frames.size, input, @now)
+      and (begun.undo_mark, begun.ticks_before) == (was.undo.size(), was.ticks_used)
+      and begun.words_before == @memory.words
+      and begun.held_before == was.held
+  } else {
+    @tasks[index].frame().script == @routines[routine].built_in
+  }
+
   if @add_on_for(index, routine) is some(add_on) {
     @begin(index, add_on, input)
     @push_frame(index, routine, @add_ons[add_on].script, input)
@@ -39,6 +52,14 @@ fn Core.leave(edit self, index: Size, result: Int) {
   proved require @is_sound() and @is_ready(index)
   claim @is_sound()
 
+  // A transaction only commits when its add-on's own frame returns.
+  spec was = (old @tasks)[index]
+  spec is_add_on = was.transactions.last() is some(last) and last.depth == was.frames.size - 1
+  claim identical(
+    @tasks[index].transactions,
+    was.transactions[..was.transactions.size - Int(is_add_on)],
+  )
+
   depth = @tasks[index].frames.size - 1
   if @tasks[index].transactions.last()?.depth == depth { @commit(index) }
   @unwind(index, depth)
@@ -56,6 +77,11 @@ fn Core.leave(edit self, index: Size, result: Int) {
 fn Core.handle_fault(edit self, index: Size, fault: Fault) {
   proved require @is_sound() and @is_ready(index)
   claim @is_sound()
+  claim if not (old @tasks)[index].transactions.is_empty() {
+    @events.last()?.what is some(:aborted(abort)) and abort.reason == :fault(fault)
+  }
+
+  claim @tasks[index].state is :ready | :ended
 
   nesting = @tasks[index].transactions.size
   if nesting > 0 { return @abort(index, nesting - 1, :fault(fault)) }

@@ -6,6 +6,13 @@ fn Core.lock(edit self, index: Size, region: u32) {
   claim @is_sound()
   claim @next_check == old @next_check or @next_check > @now
 
+  // A lock's timer starts when the first task begins to wait, and a newcomer can't restart it.
+  spec before = (old @memory).areas[region].lock
+  claim if waits_for(@tasks, index, region) {
+    @memory.areas[region].lock.contended_since
+      == if before.has_waiter() { before.contended_since } else { @now }
+  }
+
   holder = @memory.areas[region].lock.holder
   if holder == index {
     @tasks[index].complete_instruction()
