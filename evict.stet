@@ -16,6 +16,7 @@ part kernel/rules/time
 part kernel/scheduler
 part kernel/watchdog
 part proofs/blocks
+part proofs/locks
 
 import bitset { BitSet }
 

@@ -1,4 +1,5 @@
 // This file is only here for its proofs. Each law is a function that makes the calls it speaks of.
+// The kernel's own rules are claims on Kernel and Core.abort, in the terms of kernel/rules.
 import ./kernel/undo { UndoLog }
 
 // A nested add-on that aborts rolls back to a mark of its own.

@@ -104,10 +104,9 @@ fn Core.commit(edit self, index: Size) {
 // Aborts the task's add-on at this level of nesting, along with those that it has called, and
 // starts the built-in script in its place.
 fn Core.abort(edit self, index: Size, level: Size, take reason: Reason) {
-  proved require @is_sound()
+  proved require @is_sound() and index < @tasks.size and level < @tasks[index].transactions.size
 
   // An add-on is only aborted for its allowance once it has used all of it.
-  proved require index < @tasks.size and level < @tasks[index].transactions.size
   proved require if reason is :undo_log_full | :out_of_ticks | :too_many_blocks {
     task = @tasks[index]
     culprit = task.transactions[level]
@@ -131,34 +130,28 @@ fn Core.abort(edit self, index: Size, level: Size, take reason: Reason) {
     }
   }
 
-  claim @is_sound()
+  spec was = (old @tasks)[index]
+  spec aborted = was.transactions[level]
+  claim @is_sound() and identical(@tasks[index].transactions, was.transactions[..level])
+
+  // Kernel data is restored exactly, and nothing that was committed is lost.
+  claim (old self).is_undone_in(@memory.words, index, level) and @committed == old @committed
 
   // The task is left with exactly the locks that it had when the add-on began, and waits for none.
-  spec aborted = (old @tasks)[index].transactions[level]
+  // No other task loses a lock.
   claim every region: u32 {
     holds(@memory.areas, index, region) == aborted.held_before.has(region)
   }
 
-  claim @is_ready(index)
+  claim @is_ready(index) and keeps_others_locks((old @memory).areas, @memory.areas, index)
+  claim restarted_timers((old @memory).areas, @memory.areas, @now)
 
   // Each block that it or its callees allocated is back in the pool, and no other block has moved.
-  claim has_taken_back(
-    (old @memory).heap,
-    @memory.heap,
-    (old @tasks)[index].allocated[aborted.allocated_mark..],
-  )
+  claim has_taken_back((old @memory).heap, @memory.heap, was.allocated[aborted.allocated_mark..])
 
-  // Kernel data is restored exactly, and nothing that was committed is lost.
-  claim (old self).is_undone_in(@memory.words, index, level) and @committed == old @committed
-  claim restarted_timers((old @memory).areas, @memory.areas, @now)
-  claim identical(@tasks[index].transactions, (old @tasks)[index].transactions[..level])
-
-  // No other task loses a lock.
-  claim keeps_others_locks((old @memory).areas, @memory.areas, index)
-
-  // The add-on and each that it had called are reported, and only the add-on can be disabled.
-  spec callees = (old @tasks)[index].transactions.size - level - 1
-  claim (old @events).is_prefix_of(@events) and @events.size == old @events.size + callees + 1
+  // There's an event for it and for each add-on that it had called, and only it can be disabled.
+  claim (old @events).is_prefix_of(@events)
+  claim @events.size == old @events.size + was.transactions.size - level
   claim @events.last() is some(event)
     and event.what is :aborted(abort)
     and abort.reason == reason
@@ -169,9 +162,8 @@ fn Core.abort(edit self, index: Size, level: Size, take reason: Reason) {
   }
 
   // The routine's built-in script is about to start in its place, with the call's input.
-  spec replaced = (old @tasks)[index].frames[aborted.depth]
   claim @tasks[index].frames.size == aborted.depth + 1
-  claim @tasks[index].frame().script == @routines[replaced.routine].built_in
+  claim @tasks[index].frame().script == @routines[was.frames[aborted.depth].routine].built_in
   claim @tasks[index].frame().position == 0
     and @tasks[index].slot(script.input_slot) == aborted.input
 
@@ -193,29 +185,15 @@ fn Core.abort(edit self, index: Size, level: Size, take reason: Reason) {
 }
 
 fn Core.roll_back(edit self, index: Size, level: Size) {
-  proved require @is_sound()
-  proved require index < @tasks.size and level < @tasks[index].transactions.size
-  claim @is_sound()
+  proved require @is_sound() and index < @tasks.size and level < @tasks[index].transactions.size
   spec was = (old @tasks)[index]
-  claim identical(@tasks[index].transactions, was.transactions[..level])
+  spec undone = was.transactions[level]
+  claim @is_sound() and identical(@tasks[index].transactions, was.transactions[..level])
   claim @tasks[index].held == was.held and @tasks[index].frames == was.frames
-  claim every region in was.held[was.transactions[level].held_before.size..] {
-    @memory.areas[region].pinned_by is none
-  }
-
-  claim has_taken_back(
-    (old @memory).heap,
-    @memory.heap,
-    was.allocated[was.transactions[level].allocated_mark..],
-  )
+  claim none_is_pinned(was.held[undone.held_before.size..], @memory.areas)
+  claim has_taken_back((old @memory).heap, @memory.heap, was.allocated[undone.allocated_mark..])
   claim (old self).is_undone_in(@memory.words, index, level) by {
-    prove every address, word in (old @memory).words {
-      mark = was.transactions[level].undo_mark
-      was.undo.had_changed(address, mark)
-        or was.undo.value_at(mark, address, word) == was.undo.value_at(0, address, word)
-    } by {
-      was.undo.was_unchanged(was.transactions[level].undo_mark, address, word)
-    }
+    was.undo.was_unchanged((old @memory).words, undone.undo_mark)
   }
 
   edit task = @tasks[index]

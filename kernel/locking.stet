@@ -14,19 +14,13 @@ fn Core.lock(edit self, index: Size, region: u32) {
   }
 
   holder = @memory.areas[region].lock.holder
+  proof @first_is_waiting(region)
   if holder == index {
     @tasks[index].complete_instruction()
   } else if holder is some(other) and @is_lasting_deadlock(index, other) {
     @handle_fault(index, :deadlock)
   } else if @memory.areas[region].lock.acquire(index, @now) {
     @tasks[index].receive_lock(region)
-    prove not @memory.areas[region].lock.has_waiter() by {
-      prove every task: Size { @memory.areas[region].lock.times_queued(task) == 0 }
-      prove if @memory.areas[region].lock.queue().first() is some(first) {
-        @memory.areas[region].lock.times_queued(first) > 0
-      }
-    }
-
     prove @timers_are_right()
   } else {
     @tasks[index].state = :waiting(region)
@@ -79,35 +73,17 @@ fn Core.release_from(edit self, index: Size, first_lock: Size) {
   proved require @is_sound() and @is_ready(index) and first_lock <= @tasks[index].held.size
   proved require every frame in @tasks[index].frames { frame.first_lock <= first_lock }
   spec was = (old @tasks)[index]
-  claim @is_sound() and @tasks.size == old @tasks.size
+  spec can_release_all = none_is_pinned(was.held[first_lock..], (old @memory).areas)
+  claim @is_sound() and @only_released(old self, index)
   claim identical(@tasks[index], Task { ..was, held: @tasks[index].held })
   claim was.held[..first_lock].is_prefix_of(@tasks[index].held)
-  claim if every region in was.held[first_lock..] {
-    (old @memory).areas[region].pinned_by is none
-  } {
-    @tasks[index].held.size == first_lock
-  }
-
-  claim identical(@memory, Memory { ..old @memory, areas: @memory.areas })
-  claim restarted_timers((old @memory).areas, @memory.areas, @now)
-  claim keeps_others_locks((old @memory).areas, @memory.areas, index)
+  claim if can_release_all { @tasks[index].held.size == first_lock }
 
   for position in reverse first_lock..@tasks[index].held.size {
-    invariant @is_sound() and @tasks.size == old @tasks.size
+    invariant @is_sound() and @only_released(old self, index)
     invariant identical(@tasks[index], Task { ..was, held: @tasks[index].held })
     invariant was.held[..position].is_prefix_of(@tasks[index].held)
-    invariant identical(@memory, Memory { ..old @memory, areas: @memory.areas })
-    invariant keeps_others_locks((old @memory).areas, @memory.areas, index)
-    invariant restarted_timers((old @memory).areas, @memory.areas, @now)
-    invariant every region, area in @memory.areas {
-      area.pinned_by == (old @memory).areas[region].pinned_by
-    }
-
-    invariant if every region in was.held[first_lock..] {
-      (old @memory).areas[region].pinned_by is none
-    } {
-      @tasks[index].held.size == position
-    }
+    invariant if can_release_all { @tasks[index].held.size == position }
 
     region = @tasks[index].held[position]
     if @memory.areas[region].pinned_by is none { @release(index, position) }
@@ -120,15 +96,10 @@ fn Core.release(edit self, index: Size, position: Size) {
   proved require every frame in @tasks[index].frames { frame.first_lock <= position }
   proved require @memory.areas[@tasks[index].held[position]].pinned_by is none
   spec was = (old @tasks)[index]
-  claim @is_sound() and @tasks.size == old @tasks.size
+  claim @is_sound() and @only_released(old self, index)
   claim identical(@tasks[index], Task { ..was, held: @tasks[index].held })
   claim @tasks[index].held.size == was.held.size - 1
-    and was.held[..position].is_prefix_of(@tasks[index].held)
-  claim @memory.areas.size == old @memory.areas.size
-  claim every at, area in @memory.areas { area.pinned_by == (old @memory).areas[at].pinned_by }
-  claim identical(@memory, Memory { ..old @memory, areas: @memory.areas })
-  claim restarted_timers((old @memory).areas, @memory.areas, @now)
-  claim keeps_others_locks((old @memory).areas, @memory.areas, index)
+  claim was.held[..position].is_prefix_of(@tasks[index].held)
 
   region = @tasks[index].held.swap_remove(position)
   if @memory.areas[region].lock.release(@now) is some(next) { @tasks[next].receive_lock(region) }

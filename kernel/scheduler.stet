@@ -33,10 +33,8 @@ fn Task.complete_instruction(edit self) { @frame().position += 1 }
 
 // Runs one task until it needs the kernel or its turn is over, and returns the ticks that passed.
 fn Core.run_slice(edit self, limit: Size) -> Size {
-  proved require @is_sound()
-  proved require @is_up_to_date()
-  claim @is_sound()
-  claim @is_up_to_date()
+  proved require @is_sound() and @is_up_to_date()
+  claim @is_sound() and @is_up_to_date()
 
   budget = min(min(limit, @turn_left), @next_check - @now)
   ticks = if @runner_for(@turns[0]) is some(runner) {
