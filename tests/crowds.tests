@@ -1,0 +1,54 @@
+// More tasks and locks than the random tests have.
+import evict { Kernel, Settings }
+
+import ./helpers { extended, finish, pause, routine }
+
+const size = 130
+
+fn kernel_with_regions(time_limit: evict.Ticks) -> Kernel {
+  var kernel = Kernel(Settings { turn: 1 })
+  for i in 0..size { _ = kernel.add_region("r{i}", [0], time_limit) }
+  kernel
+}
+
+test "no tick is wasted, however long the chain of tasks that wait for each other" {
+  var kernel = kernel_with_regions(time_limit: 1)
+  for i in 0..size {
+    rest = if i + 1 < size { "lock r{i + 1}" } else { pause(100) }
+    kernel.start(routine(edit kernel, "link{i}", "lock r{i}; {rest}"), 0)
+  }
+
+  expect finish(edit kernel).count(event => event.ends_with("finished with 0")) == size
+  expect kernel.now == 3 * (size - 1) + 203
+}
+
+test "a long deadlock costs only its one add-on, even with other tasks queued behind it" {
+  var kernel = kernel_with_regions(time_limit: 500)
+
+  // The first five aren't in the cycle, and only wait for it.
+  for i in 0..size - 1 {
+    kernel.start(routine(edit kernel, "link{i}", "lock r{i}; lock r{i + 1}"), 0)
+  }
+
+  kernel.start(extended(edit kernel, "last", "", "lock r{size - 1}; lock r5; return 1"), 0)
+  events = finish(edit kernel)
+
+  // Its lock is wanted from the second turn of the task before it.
+  expect events[0].starts_with("tick {2 * size - 1 + 500}: task {size} aborted and disabled last+")
+  expect events.size == size + 1 and events[1..].all(event => event.ends_with("finished with 0"))
+}
+
+test "each of many hogs is aborted one time limit after its own waiter came" {
+  var kernel = kernel_with_regions(time_limit: 300)
+  for i in 0..size {
+    kernel.start(extended(edit kernel, "hog{i}", "", "lock r{i}; spin:; goto spin"), 0)
+  }
+
+  for i in 0..size {
+    kernel.start(routine(edit kernel, "waiter{i}", "lock r{i}"), 0)
+  }
+
+  aborts = kernel.run(100_000).filter(event => event.what is :aborted(_))
+  expect aborts.map(event => (Int(event.task), event.at))
+    == List.filled_by(size, i => (i + 1, size + i + 1 + 300))
+}
