@@ -27,6 +27,10 @@
 - A lock's time limit starts again for each new holder.
 - If a built-in script holds a lock and calls an add-on, that add-on is bound by the lock's time
   limit, counted from no earlier than its own start.
+- Waits add up. A task can wait one time limit for each add-on that's ahead of it, at each lock that
+  it takes. Behind a built-in script that's waiting for another lock, that lock's limit applies.
+- Only its allowance stops an add-on that nobody is waiting for, so a stuck add-on of steering's own
+  delays steering by all of its ticks.
 - A deadlock that has an add-on in it lasts until a time limit aborts an add-on. One among built-in
   scripts fails the task that would have completed it.
 - A built-in script that faults outside any add-on ends its task and releases its locks. Its changes

@@ -83,19 +83,51 @@ task's outermost add-on ends or the change is undone, even after `unlock`. The k
 what an add-on computes: one that returns within its limits has its changes kept.
 
 ## What's proved
-- Whatever is written through the undo log, and however nested calls roll back in between, rolling
-  back restores every word exactly. A write is refused exactly when the log is full, and then changes
-  nothing. That the kernel sends each of an add-on's changes through the log, with the right limit,
-  and rolls back to the right place, is only tested.
-- An add-on is aborted for hogging only if its task holds that lock, a task is in the lock's queue,
-  and the lock's timer has run for its whole limit. Keeping the queue and the timer right, and that
-  the abort does come, are only tested.
+These are proved of the kernel itself, for any scripts, any number of tasks and any order of calls.
+- **An abort restores kernel data exactly.** Each word under the task's locks goes back to its last
+  committed value or, if a calling add-on had changed it, to what it was when this add-on began. No
+  other word changes, and nothing committed is lost. A block that goes back to the heap stays blank.
+- **An abort releases what was acquired,** including through nested calls. The task is left with just
+  the locks that it had when the add-on began, and waits for none. Every block that was allocated
+  since is back in the heap. No other task loses a lock, and no other block moves.
+- **A change that wouldn't fit in the undo log is never made.** Each change inside an add-on can be
+  undone, and no add-on gets past its allowance of changes or ticks, counting those of all that it
+  calls, or past its allowance of blocks. It's only aborted for an allowance that it has used up.
+- **A lock's time limit only causes an abort while another task is waiting** for that lock, and once
+  its timer has run for the whole limit. The timer starts with the first waiter, and again for each
+  new holder. A lock's queue has exactly the tasks that wait for it, and is served in order.
+- **That abort comes on time.** Whenever `run` returns, no task that's inside an add-on has kept a
+  lock's queue waiting for its time limit, counted from no earlier than its outermost add-on's start.
+  The one exception is the last tick of the 64-bit clock.
+- **`word` and `block_word` give the committed value.** A word that may still be undone stays under
+  its task's lock, and an outermost add-on that returns has all of its changes committed.
+- **An abort makes an event with the add-on's name and the reason,** disables no other add-on, and
+  starts the built-in script with the call's input. A disabled add-on is never started.
+- **Nothing leaks.** When the kernel is idle, no lock is held, and each block is in the heap or in a
+  region.
+
+The claims are on `Kernel` and `Core.abort`, in the terms that kernel/rules defines, and
+`stet prove --list-claims` prints them. "Committed" is a copy of the data that only the proofs keep.
+It takes a task's words when its outermost add-on returns, or when it writes outside any add-on.
+
+The proofs are about calls that return. The kernel's own indexes and sums are checked at run time,
+and it's only tested that those checks pass and that `run` ends.
 
 ## What's only tested
-All the rest, including that an abort releases locks and blocks. The kernel is compared, on random
-scripts in up to five tasks, with a plain model that has no undo log. Other random tests check that
-aborted add-ons leave no trace, that no task's update is lost, and that steering finishes within a
-fixed time beside add-ons that never end. The kernel's own indexes and sums are checked at run time.
+- That steering finishes in time. The proofs limit each add-on, but don't add up the waits, and say
+  nothing of fair turns or of deadlocks among built-in scripts.
+- What scripts compile to and compute, that each instruction counts as one tick, that a load needs
+  its lock, and that an enabled add-on is the one that runs.
+- Which of several nested add-ons is blamed, which reasons disable one, and that an add-on which is
+  called under a built-in script's lock gets the whole time limit.
+- The rest of each event, that `run` returns them all, and what `disabled_add_ons`, `holder` and
+  `free_blocks` say.
+
+The kernel is compared, on random scripts in up to five tasks, with a plain model that has no undo
+log. Other random tests check that aborted add-ons leave no trace, that no task's update is lost, and
+that steering gets its answer within a fixed time beside add-ons that never end, even if it takes
+several locks, makes calls and has faulty add-ons of its own. That time is generous, so examples
+check the exact ticks, with up to 260 tasks and 130 locks.
 
 ## Speed
 bench/main.stet times it. On one core of a server, an instruction took 1 to 3 ns, a short task whose
