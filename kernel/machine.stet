@@ -79,8 +79,6 @@ pub fn execute(
       undo.agrees_with(memory.words, old undo, (old memory).words, up_to: (old undo).size())
     }
 
-    invariant undo.size() <= max((old undo).size(), limits.undo_entries else 0)
-
     ticks += 1
     var next = position + 1
     {

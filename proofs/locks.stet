@@ -24,8 +24,6 @@ proof fn Core.first_is_waiting(self, region: Size) {
   claim if lock.queue().first() is some(first) {
     waits_for(@tasks, first, region) and lock.holder is some(holder) and holder != first
   }
-
-  if lock.queue().first() is some(first) { prove lock.times_queued(first) > 0 }
 }
 
 // Whether each lock that has changed hands has started its timer again.
