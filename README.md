@@ -86,7 +86,8 @@ what an add-on computes: one that returns within its limits has its changes kept
 These are proved of the kernel itself, for any scripts, any number of tasks and any order of calls.
 - **An abort restores kernel data exactly.** Each word under the task's locks goes back to its last
   committed value or, if a calling add-on had changed it, to what it was when this add-on began. No
-  other word changes, and nothing committed is lost. A block that goes back to the heap stays blank.
+  other word changes, and nothing committed is lost. Only the blanking of a new block isn't undone,
+  since nobody can read a free one.
 - **An abort releases what was acquired,** including through nested calls. The task is left with just
   the locks that it had when the add-on began, and waits for none. Every block that was allocated
   since is back in the heap. No other task loses a lock, and no other block moves.
@@ -103,8 +104,7 @@ These are proved of the kernel itself, for any scripts, any number of tasks and 
   its task's lock, and an outermost add-on that returns has all of its changes committed.
 - **An abort makes an event with the add-on's name and the reason,** disables no other add-on, and
   starts the built-in script with the call's input. A disabled add-on is never started.
-- **Nothing leaks.** When the kernel is idle, no lock is held, and each block is in the heap or in a
-  region.
+- **When the kernel is idle,** no lock is held, and each block is in the heap or in a region.
 
 The claims are on `Kernel` and `Core.abort`, in the terms that kernel/rules defines, and
 `stet prove --list-claims` prints them. "Committed" is a copy of the data that only the proofs keep.
@@ -116,8 +116,8 @@ and it's only tested that those checks pass and that `run` ends.
 ## What's only tested
 - That steering finishes in time. The proofs limit each add-on, but don't add up the waits, and say
   nothing of fair turns or of deadlocks among built-in scripts.
-- What scripts compile to and compute, that each instruction counts as one tick, that a load needs
-  its lock, and that an enabled add-on is the one that runs.
+- What scripts compile to and compute, when they fault, that each instruction counts as one tick,
+  that a load needs its lock, and that an enabled add-on is the one that runs.
 - Which of several nested add-ons is blamed, which reasons disable one, and that an add-on which is
   called under a built-in script's lock gets the whole time limit.
 - The rest of each event, that `run` returns them all, and what `disabled_add_ons`, `holder` and
