@@ -58,6 +58,21 @@ test "an add-on can't hide behind its built-in caller's lock, nor is it blamed f
     == "tick 54: task 1 aborted and disabled map+ in map, line 4: {too_long}"
 }
 
+test "an add-on that's called over and over under its caller's lock gets one time limit in all" {
+  var kernel = kernel_with_wheel(turn: 1)
+  _ = extended(edit kernel, "ready", "return 1", "return 0")
+  poll = "lock wheel; again:; x = call ready 0; if x == 0 goto again"
+  kernel.start(routine(edit kernel, "poll", poll), 0)
+  kernel.start(routine(edit kernel, "steer", steer), 0)
+
+  // From tick 3, there's a call every three ticks, and each takes one. Ten use up the limit.
+  expect kernel.run(1000).map(event => "{event}") == [
+    "tick 33: task 1 aborted and disabled ready+ in ready, line 1: {too_long}",
+    "tick 36: task 1 finished with 0",
+    "tick 38: task 2 finished with 1",
+  ]
+}
+
 test "the add-on that's blamed is the one that has the lock now" {
   (outer, inner, blamed) = each(
     ("x = call inner 0", hog, "inner+"),
