@@ -79,6 +79,29 @@ test "no add-on can stall steering, however large its allowance" (seed: u32) {
   expect events.any(event => event.task == task and event.what == :finished(7))
 }
 
+test "an add-on costs steering one time limit at most, however often it's called" (seed: u32) {
+  var rng = random.new(seed)
+  time_limit = 1 + rng.below(20)
+
+  // With so few blocks, some add-ons are aborted for an empty heap, and stay enabled.
+  var kernel = Kernel(Settings { turn: 1, blocks: rng.below(3), block_words: 2 })
+  _ = add_regions(edit kernel, [time_limit, 1_000_000, 1_000_000])
+  callees = List.filled_by(routines, i => kernel.add_routine("routine{i}", ""))
+  add_ons = 1 + rng.below(routines)
+  for callee in callees[..add_ons] {
+    script = source(random_script(edit rng, routines, may_loop: true))
+    kernel.install(callee, "any", script, Allowance { ticks: 1 << 50, changes: 1 << 50 })
+  }
+
+  calls = List.filled_by(rng.below(60), _ => "x = call routine{rng.below(add_ons)} {rng.below(3)}")
+  kernel.start(routine(edit kernel, "holder", "lock region0; {calls.join("; ")}"), 0)
+  task = kernel.start(routine(edit kernel, "steer", "lock region0; return 7"), 0)
+
+  // With no add-ons, each call would take two ticks, and each task two more.
+  events = kernel.run(2 * calls.size + 4 + add_ons * time_limit)
+  expect events.any(event => event.task == task and event.what == :finished(7))
+}
+
 test "no task's work is lost when it shares data with add-ons that abort" (seed: u32) {
   var rng = random.new(seed), kernel = Kernel(Settings { turn: 1 + rng.below(4) })
   total = kernel.add_region("total", [0], time_limit: 1 + rng.below(30))
