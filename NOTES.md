@@ -25,8 +25,9 @@
   waiting for a lock lends its turn to the holder. Waiters get a lock in the order in which they came.
 - The clock stops while there are no tasks.
 - A lock's time limit starts again for each new holder.
-- If a built-in script holds a lock and calls an add-on, that add-on is bound by the lock's time
-  limit, counted from no earlier than its own start.
+- If a built-in script takes a lock outside any add-on, each add-on that it then calls is bound by
+  the lock's time limit. All of that add-on's calls share one limit until the lock changes hands or
+  nobody is waiting. The time before and between those calls doesn't count.
 - Waits add up. A task can wait one time limit for each add-on that's ahead of it, at each lock that
   it takes. Behind a built-in script that's waiting for another lock, that lock's limit applies.
 - Only its allowance stops an add-on that nobody is waiting for, so a stuck add-on of steering's own

@@ -99,6 +99,7 @@ These are proved of the kernel itself, for any scripts, any number of tasks and 
   new holder. A lock's queue has exactly the tasks that wait for it, and is served in order.
 - **That abort comes on time.** Whenever `run` returns, no task that's inside an add-on has kept a
   lock's queue waiting for its time limit, counted from no earlier than its outermost add-on's start.
+  That's for one call of the add-on. It's only tested that repeated calls share one limit.
   The one exception is the last tick of the 64-bit clock.
 - **`word` and `block_word` give the committed value.** A word that may still be undone stays under
   its task's lock, and an outermost add-on that returns has all of its changes committed.

@@ -52,6 +52,7 @@ fn Core.begin(edit self, index: Size, add_on: Size, input: Int) {
   // A disabled add-on is never started.
   proved require if @add_ons.get(add_on) is some(chosen) { not chosen.is_disabled }
 
+  if @tasks[index].transactions.is_empty() { @watch_callers_locks(index, add_on) }
   edit task = @tasks[index]
   allowance = @add_ons[add_on].allowance
   outer = task.transactions.last()
@@ -91,6 +92,7 @@ fn Core.commit(edit self, index: Size) {
     (old @tasks)[index].transactions[..max((old @tasks)[index].transactions.size - 1, 0)],
   )
 
+  if @tasks[index].transactions.size == 1 { @charge_for_waits(index) }
   edit task = @tasks[index]
   task.transactions.pop()
   if task.transactions.is_empty() {
@@ -121,12 +123,15 @@ fn Core.abort(edit self, index: Size, level: Size, take reason: Reason) {
 
   // Wherever it comes from, an abort for hogging is of a task that holds the lock which it names,
   // while another task is waiting for that lock, and once its timer has run for the whole limit.
+  // Time that a built-in caller took, before or between the add-on's calls, doesn't count.
   proved require if reason is :hogged_lock(name) {
     any region, area in @memory.areas {
       area.name == name
         and area.lock.holder == index
         and (any other in 0..@tasks.size { other != index and waits_for(@tasks, other, region) })
         and @now - area.lock.contended_since >= area.lock.time_limit
+        and @time_up(area.lock) is some(time)
+        and @now >= time
     }
   }
 
@@ -176,6 +181,9 @@ fn Core.abort(edit self, index: Size, level: Size, take reason: Reason) {
   routine = task.frames[transaction.depth].routine
   if reason.disables() { @add_ons[transaction.add_on].is_disabled = true }
   @report_abort(index, level, reason)
+
+  // An add-on that isn't disabled may be called again under the same locks.
+  if level == 0 { @charge_for_waits(index) }
 
   // The data has to be restored before its locks are released.
   @roll_back(index, level)

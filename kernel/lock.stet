@@ -1,5 +1,5 @@
-// A lock that's handed to its waiters in the order in which they came. Tasks are named by their
-// places in the kernel's list.
+// A lock that's handed to its waiters in the order in which they came. Tasks and add-ons are named
+// by their places in the kernel's lists.
 
 pub type Lock {
   pub readonly time_limit: Size,
@@ -7,7 +7,15 @@ pub type Lock {
   waiters: Deque<Size> = Deque(),
   // When this holder began to keep somebody waiting. It means nothing while there's no waiter.
   pub readonly contended_since: Int = 0,
+  // The holder may call an add-on many times, and those calls share one time limit. This is what
+  // was left of it when the last of them ended.
+  unspent: Map<Size, Size> = Map(),
+  // The time before this has been charged to add-ons, as far as it was theirs.
+  pub readonly charged_until: Int = 0,
 }
+  // No add-on is charged for more than this holder has kept somebody waiting.
+  claim @contended_since <= @charged_until
+  claim every _, left in @unspent { 0 <= @time_limit - left <= @charged_until - @contended_since }
 
 pub fn Lock.new(time_limit: Size) -> Lock { Lock { time_limit } }
 
@@ -40,7 +48,7 @@ pub fn Lock.acquire(edit self, task: Size, now: Int) -> Bool {
     return true
   }
 
-  if @waiters.is_empty() { @contended_since = now }
+  if @waiters.is_empty() { @start_timer(now) }
   @waiters.push_back(task)
   false
 }
@@ -51,10 +59,10 @@ pub fn Lock.release(edit self, now: Int) -> Size? {
   claim (old self).queue() == if result is some(next) { [next] + @queue() } else { @queue() }
 
   // The new holder isn't charged for the last one's time.
-  claim @contended_since == now
+  claim @contended_since == now and every add_on: Size { @time_left(add_on) == @time_limit }
 
   @holder = @waiters.pop_front()
-  @contended_since = now
+  @start_timer(now)
   @holder
 }
 
@@ -66,9 +74,40 @@ pub fn Lock.stop_waiting(edit self, task: Size) {
 }
 
 // Returns the time by which an add-on that began at this time has to be out of the way.
-pub fn Lock.deadline(self, began: Int) -> Int? {
+pub fn Lock.deadline(self, add_on: Size, began: Int) -> Int? {
   claim (result is not none) == (@queue().size > 0)
-  claim if result is some(time) { time == max(@contended_since, began) + @time_limit }
+  claim if result is some(time) { time == max(@charged_until, began) + @time_left(add_on) }
 
-  if @has_waiter() { max(@contended_since, began) + @time_limit } else { none }
+  if @has_waiter() { max(@charged_until, began) + @time_left(add_on) } else { none }
+}
+
+pub fn Lock.time_left(self, add_on: Size) -> Size { @unspent.get(add_on) else @time_limit }
+
+// Notes that a call of an add-on is ending, so that its next only gets the time that it has left.
+pub fn Lock.charge(edit self, add_on: Size, began: Int, now: Int) {
+  proved require max(@charged_until, began) <= now
+  claim @only_charged(old self)
+  claim if @has_waiter() {
+    @charged_until == now
+      and now + @time_left(add_on) == max(old @charged_until, began) + (old self).time_left(add_on)
+  } else {
+    identical(self, old self)
+  }
+
+  deadline = @deadline(add_on, began) else return
+  @unspent[add_on] = deadline - now
+  @charged_until = now
+}
+
+pub spec fn Lock.only_charged(self, before: Lock) -> Bool {
+  @time_limit == before.time_limit
+    and @holder == before.holder
+    and identical(@waiters, before.waiters)
+    and @contended_since == before.contended_since
+}
+
+fn Lock.start_timer(edit self, now: Int) {
+  @contended_since = now
+  @charged_until = now
+  @unspent.clear()
 }

@@ -85,7 +85,7 @@ fn Core.run_task(edit self, index: Size, budget: Size) -> Size {
   proved require @is_sound() and index < @tasks.size and @tasks[index].state is not :waiting(_)
   claim @is_sound()
   claim @now == old @now + result and result <= budget
-  claim @next_check == old @next_check or @next_check > @now
+  claim @next_check == old @next_check or @next_check >= @now
 
   if @tasks[index].state is :new(routine, input) {
     @tasks[index].state = :ready

@@ -32,3 +32,20 @@ spec fn restarted_timers(before: [Area], after: [Area], now: Int) -> Bool {
     area.lock.holder == before[region].lock.holder or area.lock.contended_since == now
   }
 }
+
+// Whether nothing has changed but the time that add-ons have been charged at some locks.
+spec fn Core.only_charged(self, before: Core) -> Bool {
+  identical(self, Core { ..before, memory: Memory { ..before.memory, areas: @memory.areas } })
+    and @memory.areas.size == before.memory.areas.size
+    and every region, area in @memory.areas {
+      was = before.memory.areas[region]
+      identical(area, Area { ..was, lock: area.lock }) and area.lock.only_charged(was.lock)
+    }
+}
+
+// Whether the next check is soon enough for an add-on that begins now, under this region's lock.
+spec fn Core.is_watched_for(self, add_on: Size, region: u32) -> Bool {
+  if @memory.areas.get(region) is some(area) and area.lock.has_waiter() {
+    @next_check <= max(area.lock.charged_until, @now) + area.lock.time_left(add_on)
+  }
+}

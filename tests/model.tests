@@ -26,7 +26,6 @@ data Call {
   variables: List<Int>,
   position: Size = 0,
   ticks_used: Int = 0,
-  age: Int = 0,
   locks: List<Size> = [],
   drafts: List<Draft> = [],
 }
@@ -45,8 +44,8 @@ pub type Model {
   pub readonly turns: List<Size> = [],
   turn_used: Size = 0,
   queues: List<List<Size>> = [[], [], []],
-  // For how long each lock's holder has kept somebody waiting.
-  waited: List<Int> = [0, 0, 0],
+  // Each tick for which a lock's holder has kept somebody waiting, with its outermost add-on then.
+  waited: List<List<Size?>> = [[], [], []],
   pub readonly now: Int = 0,
   pub events: List<Event> = [],
 }
@@ -69,11 +68,9 @@ pub fn Model.tick(edit self) {
 
   @now += 1
   for region in 0..regions {
-    @waited[region] = if @queues[region].is_empty() { 0 } else { @waited[region] + 1 }
-  }
-
-  for edit task in @tasks {
-    for edit call in task.calls { call.age += 1 }
+    if not @queues[region].is_empty() and @holder(region) is some(task) {
+      @waited[region].push(@outermost_add_on(task))
+    }
   }
 
   if runner is some(task) {
@@ -150,6 +147,10 @@ fn Model.innermost(self, task: Size, passes: fn(Size, Call, Allowance) -> Bool) 
 }
 
 fn Model.add_on_depth(self, task: Size) -> Size? { @innermost(task, (_, _, _) => true) }
+
+fn Model.outermost_add_on(self, task: Size) -> Size? {
+  @tasks[task].calls.filter_map(call => call.add_on).first()
+}
 
 fn Model.blocker(self, task: Size) -> Size? {
   @holder(try @queues.find_where(queue => queue.has(task)))
@@ -284,7 +285,7 @@ fn Model.lock(edit self, task: Size, region: Size) fails Reason {
 }
 
 fn Model.hand_over(edit self, region: Size) {
-  @waited[region] = 0
+  @waited[region].clear()
   if @queues[region].is_empty() { return }
   next = @queues[region].remove(0)
   @top(next).locks.push(region)
@@ -299,7 +300,8 @@ fn Model.enforce_time_limit(edit self, region: Size) {
   depth = @innermost(task, (at, _, _) => at <= taker)
     else calls.find_where(call => call.add_on is not none)
     else return
-  if min(@waited[region], calls[depth].age) >= @time_limits[region] {
+  running = @outermost_add_on(task)
+  if @waited[region].count(add_on => add_on == running) >= @time_limits[region] {
     @abort(task, depth, :hogged_lock("region{region}"))
   }
 }
@@ -366,7 +368,7 @@ fn Model.abort(edit self, task: Size, depth: Size, reason: Reason) {
 fn Model.drop_calls(edit self, task: Size, depth: Size) {
   for region in 0..regions {
     @queues[region].retain(waiter => waiter != task)
-    if @queues[region].is_empty() { @waited[region] = 0 }
+    if @queues[region].is_empty() { @waited[region].clear() }
   }
 
   for call in @tasks[task].calls.split_off(depth).reversed() {

@@ -73,6 +73,34 @@ test "an add-on that's called over and over under its caller's lock gets one tim
   ]
 }
 
+test "an add-on isn't charged for another's calls, or for a wait that's over" {
+  var kernel = kernel_with_wheel(turn: 1)
+  for name in ["a", "b"] { _ = extended(edit kernel, name, "", "{pause(1)}; x = 0") }
+
+  // Each call takes half of the time limit.
+  twice = "lock wheel; x = call a 0; x = call b 0; x = call a 0; x = call b 0"
+  (extra, disabled) = each(("", ""), ("x = call b 0", "b+"))
+  kernel.start(routine(edit kernel, "first", "{twice}; unlock wheel; {twice}; {extra}"), 0)
+  kernel.start(routine(edit kernel, "second", "{twice}; unlock wheel; lock wheel"), 0)
+  _ = finish(edit kernel)
+  expect kernel.disabled_add_ons().join(" ") == disabled
+}
+
+test "a call that's aborted for an empty heap still uses up time, at each of its callers' locks" {
+  var kernel = Kernel(Settings { turn: 1, blocks: 0 })
+  for name in ["boom", "wheel", "log"] { _ = kernel.add_region(name, [1], time_limit: 10) }
+  _ = extended(edit kernel, "note", "", "{pause(1)}; b = allocate log")
+  script = "lock boom; lock wheel; lock log; {"x = call note 0; ".repeat(5)}"
+  kernel.start(routine(edit kernel, "plan", script), 0)
+  _ = kernel.run(3)
+  kernel.start(routine(edit kernel, "steer", steer), 0)
+  expect finish(edit kernel)[..3] == [
+    "tick 9: task 1 aborted note+ in note, line 5: the heap had no free block",
+    "tick 15: task 1 aborted note+ in note, line 5: the heap had no free block",
+    "tick 19: task 1 aborted and disabled note+ in note, line 4: {too_long}",
+  ]
+}
+
 test "the add-on that's blamed is the one that has the lock now" {
   (outer, inner, blamed) = each(
     ("x = call inner 0", hog, "inner+"),

@@ -4,7 +4,7 @@ part of evict
 spec fn Core.timers_are_right(self) -> Bool {
   @now >= 0
     and (every area in @memory.areas {
-      area.lock.time_limit >= 1 and area.lock.contended_since <= @now
+      area.lock.time_limit >= 1 and area.lock.charged_until <= @now
     })
     and (every task in @tasks { task.began_in_time(@memory.areas, @now) })
     and every region, area in @memory.areas {
@@ -34,10 +34,11 @@ spec fn Core.is_checked_in_time(self, lock: Lock) -> Bool {
 }
 
 // If a lock's holder is inside an add-on, this is one time limit after that add-on began, or after
-// the holder began to keep a task waiting if that was later.
+// the holder began to keep a task waiting if that was later, less what the add-on's earlier calls
+// have used.
 spec fn Core.time_up(self, lock: Lock) -> Int? {
   outermost = try (try @tasks.get(try lock.holder)).transactions.first()
-  max(outermost.began, lock.contended_since) + lock.time_limit
+  max(outermost.began, lock.charged_until) + lock.time_left(outermost.add_on)
 }
 
 // Whether every add-on that has kept a task waiting for a lock's time limit has been aborted.
