@@ -224,6 +224,7 @@ fn Core.abort_for_full_log(edit self, index: Size) {
   proved require @is_sound()
   proved require index < @tasks.size and @tasks[index].log_is_full()
   claim @is_sound()
+  claim @has_aborted(old self, :undo_log_full)
 
   task = @tasks[index]
   level = task.transactions.find_last_where(each => task.undo.size() >= each.changes.own)
@@ -235,6 +236,7 @@ fn Core.abort_if_out_of_ticks(edit self, index: Size) {
   proved require @is_sound()
   claim @is_sound()
   claim every each in @tasks[index].transactions { @tasks[index].ticks_used < each.ticks.own }
+  claim identical(self, old self) or @has_aborted(old self, :out_of_ticks)
 
   while @tasks[index].ticks_left() == 0 {
     task = @tasks[index]
