@@ -79,7 +79,7 @@ pub type Kernel {
   last_task: TaskId = 0,
   pub readonly now: Int = 0,
 }
-  claim @now == @core.now
+  claim @now == @core.now and @names.regions.size == @core.memory.areas.size
   claim @core.is_sound() and @core.is_up_to_date()
   // Whenever run returns, no add-on is still in a task's way at the end of a lock's time limit.
   claim @core.has_no_hog() or @now == Int.max_value()
@@ -129,6 +129,14 @@ pub fn Kernel.new(settings: Settings = Settings {}) -> Kernel {
 // keep other tasks waiting for that lock for up to time_limit ticks.
 pub fn Kernel.add_region(edit self, name: Str, contents: [Int], time_limit: Ticks) -> Region
     fails BadName {
+  claim succeeds == (script.is_name(name) and not (old @names).regions.has(name))
+  claim if succeeds {
+    area = @core.memory.areas[result.index]
+    area.name == name
+      and area.lock.time_limit == time_limit
+      and @core.committed[area.base..area.base + area.size] == contents
+  }
+
   index = next_index(@names.regions, name)
   @core.memory.add_area(name, contents, time_limit)
   @core.committed = proof_only(@core.committed + contents)
@@ -155,6 +163,15 @@ pub fn Kernel.install(
   allowance: Allowance = Allowance {},
 ) fails BadScript {
   require routine.index < @core.routines.size
+  claim if succeeds {
+    @core.routines[routine.index].add_on is some(at)
+      and @core.add_ons.get(at) is some(installed)
+      and installed.name == name
+      and installed.allowance == allowance
+      and not installed.is_disabled
+  } else {
+    identical(self, old self)
+  }
 
   @core.add_ons.push(AddOn { name, script: @add_script(source), allowance })
   @core.routines[routine.index].add_on = @core.add_ons.size - 1
