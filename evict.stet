@@ -81,6 +81,7 @@ pub type Kernel {
 }
   claim @now == @core.now and @names.regions.size == @core.memory.areas.size
   claim @core.is_sound() and @core.is_up_to_date()
+  claim @core.turn_is_live()
   // Whenever run returns, no add-on is still in a task's way at the end of a lock's time limit.
   claim @core.has_no_hog() or @now == Int.max_value()
 
@@ -223,6 +224,8 @@ pub fn Kernel.run(edit self, ticks: Size) -> List<Event> {
 
 // Whether every task has ended.
 pub fn Kernel.is_idle(self) -> Bool {
+  claim result == every task in @core.tasks { task.state is :ended }
+
   // Once every task has ended, no lock is held, and each block is in the pool or in a region.
   claim if result {
     (every area in @core.memory.areas { area.lock.holder is none })

@@ -34,7 +34,7 @@ fn Task.complete_instruction(edit self) { @frame().position += 1 }
 // Runs one task until it needs the kernel or its turn is over, and returns the ticks that passed.
 fn Core.run_slice(edit self, limit: Size) -> Size {
   proved require @is_sound() and @is_up_to_date()
-  claim @is_sound() and @is_up_to_date()
+  claim @is_sound() and @is_up_to_date() and @turn_is_live()
 
   budget = min(min(limit, @turn_left), @next_check - @now)
   ticks = if @runner_for(@turns[0]) is some(runner) {
@@ -67,7 +67,7 @@ fn Core.runner_for(self, index: Size) -> Size? {
 // Moves on to the next task, and recycles those that have ended as they come up.
 fn Core.pass_turn(edit self) {
   proved require @is_sound()
-  claim @is_sound()
+  claim @is_sound() and @turn_is_live()
 
   if @tasks[@turns[0]].state is not :ended and @turns.pop_front() is some(index) {
     @turns.push_back(index)
