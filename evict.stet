@@ -47,8 +47,8 @@ pub data Allowance {
   ticks: Ticks = 1000,
   // Entries in the undo log. Each store, allocate and free takes one.
   changes: Size = 64,
-  // Blocks that it has allocated, in any call, and that nobody has freed. So it can't drain the
-  // heap by leaking a little each time.
+  // Blocks that it has allocated, in any call since it was installed. So it can't drain the heap by
+  // leaking a little each time. A block that an add-on frees still counts until that's committed.
   blocks: Size = 8,
 }
 

@@ -1,0 +1,77 @@
+// Harm that the kernel allows today, because preventing it takes a rule that the spec doesn't give.
+// Each of these is an example for one of the open questions in NOTES.md.
+import evict { Allowance, Kernel, Settings }
+
+import ./helpers { extended, finish, pause, routine }
+
+const spin = "spin:; goto spin"
+const steer = "lock wheel; return 7"
+
+fn kernel_with_wheel_and_log() -> Kernel {
+  var kernel = Kernel()
+  _ = kernel.add_region("wheel", [], time_limit: 20)
+  _ = kernel.add_region("log", [], time_limit: 5000)
+  kernel
+}
+
+test "steering fails for want of a block if a stuck add-on was allowed the whole heap" {
+  (blocks, ending) = each((255, "finished with 7"), (256, "the heap had no free block"))
+  var kernel = kernel_with_wheel_and_log()
+  greedy = "lock log; {"b = allocate log; ".repeat(blocks)}{spin}"
+  kernel.start(extended(edit kernel, "map", "", greedy, Allowance { changes: blocks, blocks }), 0)
+  expect kernel.run(300).is_empty()
+  kernel.start(routine(edit kernel, "steer", "lock wheel; b = allocate wheel; return 7"), 0)
+  expect finish(edit kernel)[0].ends_with(ending)
+}
+
+test "a leaking add-on drains the heap if it's installed again and again" {
+  var kernel = kernel_with_wheel_and_log()
+  leak = routine(edit kernel, "leak", "")
+  for _ in 0..32 {
+    kernel.install(leak, "leak+", "lock log\nb = allocate log")
+    for _ in 0..9 { kernel.start(leak, 0) }
+    _ = finish(edit kernel)
+    expect kernel.disabled_add_ons() == ["leak+"]
+  }
+
+  expect kernel.free_blocks() == 0
+}
+
+test "other tasks' turns can use up all of a sound add-on's time limit" {
+  var kernel = kernel_with_wheel_and_log()
+
+  // Each of these asks for the lock on the last tick of its turn.
+  kernel.start(extended(edit kernel, "sound", "", "{pause(4)}; lock wheel; return 1"), 0)
+  kernel.start(routine(edit kernel, "steer", "{pause(4)}; {steer}"), 0)
+  busy = routine(edit kernel, "busy", pause(10))
+  for _ in 0..2 { kernel.start(busy, 0) }
+  _ = finish(edit kernel)
+  expect kernel.disabled_add_ons() == ["sound+"]
+}
+
+test "with equal allowances, a stuck add-on gets its caller disabled, and not itself" {
+  var kernel = Kernel()
+  _ = extended(edit kernel, "stuck", "", spin)
+  kernel.start(extended(edit kernel, "sound", "", "x = call stuck 0"), 0)
+  _ = finish(edit kernel)
+  expect kernel.disabled_add_ons() == ["sound+"]
+}
+
+test "each task that's already inside a disabled hog gets a time limit of its own" {
+  var kernel = kernel_with_wheel_and_log()
+  hog = extended(edit kernel, "hog", "", "{pause(4)}; lock wheel; {spin}")
+  for _ in 0..3 { kernel.start(hog, 0) }
+  kernel.start(routine(edit kernel, "steer", steer), 0)
+  aborts = kernel.run(1000).filter(event => event.what is :aborted(_))
+  expect aborts.map(event => event.at) == [40, 60, 80]
+}
+
+test "steering can wait for the time limit of a lock that it never takes" {
+  var kernel = kernel_with_wheel_and_log()
+  kernel.start(extended(edit kernel, "map", "", "lock log; {pause(5)}; lock wheel"), 0)
+  kernel.start(routine(edit kernel, "record", "lock wheel; lock log"), 0)
+  kernel.start(routine(edit kernel, "steer", steer), 0)
+
+  // The log is wanted from tick 12. After the abort, each task has one instruction left.
+  expect finish(edit kernel).has("tick 5015: task 3 finished with 7")
+}
