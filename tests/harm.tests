@@ -116,3 +116,42 @@ test "no task's work is lost when it shares data with add-ons that abort" (seed:
   _ = finish(edit kernel)
   expect kernel.word(total, 0) == 0x1111_1111
 }
+
+// Each capital letter stands for a word of that kind.
+const statements: List<Text> = [
+  "X = V", "X = V + V", "X = V - V", "X = V * V", "X = V / V", "X = V % V", "if V <= V goto top",
+  "goto end", "lock R", "unlock R", "X = load R V", "X = load R V V", "store R V V",
+  "store R V V V", "X = allocate R", "free R V", "X = call goto V",
+]
+
+fn odd_word(edit rng: random.Rng, kind: Str) -> Text {
+  choices = match kind {
+    "X" => "input lock allocate"
+    "V" => "input lock allocate 0 1 -1 9223372036854775807 -9223372036854775808"
+    "R" => "load free"
+    else => kind
+  }
+
+  words = (if rng.chance(0.02) { "= : # - é top: call store" } else { choices }).words().list()
+  rng.choice(words) else panic("every kind has a word")
+}
+
+test "an add-on with odd names and extreme numbers is refused, or leaves no trace" (seed: u32) {
+  var rng = random.new(seed)
+  var kernel = Kernel(Settings { turn: 1 << rng.below(57), blocks: 2, block_words: rng.below(3) })
+  first = kernel.add_region("load", [5], time_limit: 1)
+  second = kernel.add_region("free", [6], time_limit: 1 << 56)
+  target = routine(edit kernel, "goto", "return 7")
+
+  var script = "lock = 0\nlock load\nallocate = allocate load\ntop:\n"
+  for _ in 0..rng.below(8) {
+    statement = rng.choice(statements) else panic("there are some")
+    for kind in statement.words() { script.add("{odd_word(edit rng, kind)}\t") }
+    script.add("\r\n")
+  }
+
+  kernel.install(target, "odd", script + "end:\ngoto end") catch _ {}
+  kernel.start(target, Int.min_value())
+  expect kernel.run(1 << 56).last()?.what == :finished(7)
+  expect kernel.word(first, 0) == 5 and kernel.word(second, 0) == 6 and kernel.free_blocks() == 2
+}
