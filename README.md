@@ -94,18 +94,23 @@ These are proved of the kernel itself, for any scripts, any number of tasks and 
 - **A change that wouldn't fit in the undo log is never made.** Each change inside an add-on can be
   undone, and no add-on gets past its allowance of changes or ticks, counting those of all that it
   calls, or past its allowance of blocks. It's only aborted for an allowance that it has used up.
+- **What goes wrong isn't kept.** When the kernel deals with an add-on's fault, spent allowance or
+  overdue lock, it reports an abort for that reason, and commits nothing.
 - **A lock's time limit only causes an abort while another task is waiting** for that lock, and once
   its timer has run for the whole limit. The timer starts with the first waiter, and again for each
   new holder. A lock's queue has exactly the tasks that wait for it, and is served in order.
 - **That abort comes on time.** Whenever `run` returns, no task that's inside an add-on has kept a
   lock's queue waiting for its time limit, counted from no earlier than its outermost add-on's start.
   That's for one call of the add-on. It's only tested that repeated calls share one limit.
-  The one exception is the last tick of the 64-bit clock.
+  The one exception is the last tick of the 64-bit clock. A wait within one limit of that panics.
 - **`word` and `block_word` give the committed value.** A word that may still be undone stays under
   its task's lock, and an outermost add-on that returns has all of its changes committed.
 - **An abort makes an event with the add-on's name and the reason,** disables no other add-on, and
   starts the built-in script with the call's input. A disabled add-on is never started.
-- **When the kernel is idle,** no lock is held, and each block is in the heap or in a region.
+- **The kernel is idle exactly when every task has ended.** Then no lock is held, and each block is
+  in the heap or in a region.
+- **`add_region` and `install` record the limits that they're given.** An add-on that's refused
+  changes nothing.
 
 The claims are on `Kernel` and `Core.abort`, in the terms that kernel/rules defines, and
 `stet prove --list-claims` prints them. "Committed" is a copy of the data that only the proofs keep.
@@ -119,8 +124,10 @@ and it's only tested that those checks pass and that `run` ends.
   nothing of fair turns or of deadlocks among built-in scripts.
 - What scripts compile to and compute, when they fault, that each instruction counts as one tick,
   that a load needs its lock, and that an enabled add-on is the one that runs.
+- That the interpreter's faults and refused changes all reach the code that aborts.
+- That limits stay as they were recorded, and that only `enable` revives a disabled add-on.
 - Which of several nested add-ons is blamed, which reasons disable one, and that an add-on which is
-  called under a built-in script's lock gets the whole time limit.
+  called under a built-in script's lock is charged for all of its own calls and nothing else.
 - The rest of each event, that `run` returns them all, and what `disabled_add_ons`, `holder` and
   `free_blocks` say.
 
@@ -134,3 +141,8 @@ check the exact ticks, with up to 260 tasks and 130 locks.
 bench/main.stet times it. On one core of a server, an instruction took 1 to 3 ns, a short task whose
 add-on commits 65 ns, and one that aborts and falls back 140 ns. Making and undoing three million
 changes in one call took 0.12 s. A task's stack and undo log grow on demand and are then reused.
+
+Ticks don't all take the same time. A call copies its script's variables and constants, which took
+35 µs for a script with 200,000. Each check of the time limits visits every lock that has a waiter, so
+evicting 10,000 hogs of different locks took 0.4 s. `word` searches the holder's undo log, and other
+steps grow with the length of a lock's queue, a chain of waiters or a nest of add-ons.
