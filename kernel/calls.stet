@@ -18,6 +18,9 @@ fn Core.enter(edit self, index: Size, routine: u32, input: Int) {
   proved require @is_sound() and @is_ready(index)
   proved require not @tasks[index].frames.is_empty() or @tasks[index].held.is_empty()
   claim @is_sound()
+  claim if @next_check != old @next_check {
+    @next_check >= @now and not (old @tasks)[index].held.is_empty()
+  }
 
   // An add-on's script only starts inside a transaction of its own, which notes how things stand.
   spec was = (old @tasks)[index]

@@ -10,6 +10,7 @@ spec fn Core.timers_are_right(self) -> Bool {
     and every region, area in @memory.areas {
       if area.lock.has_waiter() {
         @watched.has(region)
+          and @gives_no_extra_time(area.lock)
           and (region >= (@unchecked_from else region + 1) or @is_checked_in_time(area.lock))
       }
     }
@@ -39,6 +40,16 @@ spec fn Core.is_checked_in_time(self, lock: Lock) -> Bool {
 spec fn Core.time_up(self, lock: Lock) -> Int? {
   outermost = try (try @tasks.get(try lock.holder)).transactions.first()
   max(outermost.began, lock.charged_until) + lock.time_left(outermost.add_on)
+}
+
+// However add-ons have been charged, no call gets more than one time limit.
+spec fn Core.gives_no_extra_time(self, lock: Lock) -> Bool {
+  if lock.holder is some(holder)
+      and holder < @tasks.size
+      and @tasks[holder].transactions.first() is some(outermost)
+      and @time_up(lock) is some(time) {
+    time <= max(outermost.began, lock.contended_since) + lock.time_limit
+  }
 }
 
 // Whether every add-on that has kept a task waiting for a lock's time limit has been aborted.
