@@ -1,31 +1,10 @@
 # Notes
 
 ## Open questions about the spec
-tests/open_questions.tests shows the harm that each of the first five allows.
-- **Should some of the heap be kept for built-in scripts?** Here none is. If the add-ons' allowances
-  add up to the whole heap, or one that leaks is installed again and again, steering can fail for
-  want of a block. A reserve would stop that, but somebody has to choose its size.
-- **Should other tasks' turns count toward a lock's time limit?** Here they do, which bounds
-  steering's wait. But on a busy kernel, a sound add-on can be disabled before it has had one tick in
-  which to let go. It could be aborted and left enabled instead.
-- **Who is to blame in a nested call?** Here it's the add-on that faulted, whose allowance ran out,
-  or that has the lock. So an add-on answers for the time that its callees take, and with equal
-  allowances, a stuck callee stays enabled while its caller is disabled. Both could be disabled.
-- **Should disabling an add-on abort its calls in other tasks?** Here they carry on, so steering can
-  wait one time limit for each of them. Aborting them would also undo calls that were going well.
-- **Should a lock's time limit pass along a chain of waits?** Here it doesn't. If a built-in script
-  holds the wheel and waits for a lock with a long limit, an add-on that has that lock can stall
-  steering for all of it. The wheel's limit could apply instead, and cut that add-on's time short.
-- **When does a lock's time limit start?** "Holds a lock too long while others wait" could count
-  from when the lock was taken, or from when somebody began to wait. Here it counts only the time in
-  which somebody waits, so an add-on isn't disabled the instant that another task turns up.
-- **Which aborts disable an add-on?** The spec doesn't say. Here the first abort that's the add-on's
-  own doing disables it, and the caller can enable it again.
-- **Does an add-on "hold" its built-in caller's lock?** Here it does, and its calls add up, so that
-  it can't stall steering by returning just in time. A sound one that's called in a long loop is
-  disabled too, unless the lock's limit has room for all of its calls.
-- **What is time?** Here it's ticks of the kernel's own clock, one for each instruction, so that
-  every run can be repeated exactly. The package doesn't read a real clock.
+- **Should time along a chain of waits count toward disabling an add-on?** Here an add-on has one
+  count at the wheel, whether it blocks the wheel's holder or is called by it. So if it uses the limit
+  up by blocking, and the holder then calls it, it's disabled as a hog. It could be aborted and left
+  enabled instead. Two separate counts would let it cost steering two limits.
 
 ## What must always hold
 1. An abort puts kernel data back exactly as it was, and loses nobody else's work.
@@ -33,18 +12,35 @@ tests/open_questions.tests shows the harm that each of the first five allows.
 3. A change that wouldn't fit in the undo log is never made.
 4. A lock's time limit causes an abort only when another task is waiting.
 5. A faulty add-on can't stall steering: it's aborted on time, and the built-in routine does its job.
-   The open questions say where that depends on the limits that the caller chose.
+   The rules below say how that depends on the limits that the caller chose.
 6. Nobody else sees a change to kernel data that may still be undone.
 7. Every abort is reported with its reason, and a disabled add-on isn't started again.
+8. Whatever add-ons allocate or leak, together they never have more than the heap less its reserve.
+9. An add-on can't outstay a lock's time limit by blocking the built-in script that holds it.
+10. A disabled add-on isn't running in any task.
 
 ## Other rules
 - Tasks take turns in the order in which they were started, and have no priorities. A task that's
   waiting for a lock lends its turn to the holder. Waiters get a lock in the order in which they came.
-- The clock stops while there are no tasks.
-- A lock's time limit starts again for each new holder.
+- Time is the kernel's own clock, with one tick for each instruction. It stops while there are no
+  tasks, and the package never reads a real clock.
+- A lock's time limit counts only the time in which somebody waits, and starts again for each new
+  holder. Other tasks' turns count, so on a busy kernel, a sound add-on can be disabled before it has
+  had one tick in which to let go.
 - If a built-in script takes a lock outside any add-on, each add-on that it then calls is bound by
   the lock's time limit. All of that add-on's calls share one limit until the lock changes hands or
-  nobody is waiting. The time before and between those calls doesn't count.
+  nobody is waiting. The time before and between those calls doesn't count. A sound add-on that's
+  called in a long loop is disabled too, unless the limit has room for all of its calls.
+- An add-on that holds a lock answers for it, whatever it calls or waits for.
+- A lock's time limit passes along a chain of waits. Say a built-in script, outside any add-on, holds
+  the wheel and waits for a second lock, directly or through more such scripts. Each tick of that
+  counts against the wheel's limit for the add-on that answers for the second lock, if a task other
+  than that add-on's is waiting for the wheel. At the limit it's aborted, and stays enabled.
+  - Its calls add up, in any task, until the wheel changes hands or nobody is waiting for it. Once
+    it has no time left, any call of it that comes to block the wheel is aborted in that same tick.
+  - If a nested add-on returns and its caller inherits the second lock, the caller has its own count.
+  - Within a tick, aborts for an add-on's own locks come first. If several limits run out along
+    chains, the region that was added first goes first.
 - Waits add up. A task can wait one time limit for each add-on in each task that's ahead of it, at
   each lock that it takes.
 - Only its allowance stops an add-on that nobody is waiting for, so a stuck add-on of steering's own
@@ -53,21 +49,34 @@ tests/open_questions.tests shows the harm that each of the first five allows.
   scripts fails the task that would have completed it.
 - A built-in script that faults outside any add-on ends its task and releases its locks. Its changes
   stay, since they weren't logged.
+- The first abort that's an add-on's own doing disables it, and the caller can enable it again.
+- Disabling an add-on aborts its calls in all other tasks, in order of task number, straight after the
+  abort that disables it. A call that has returned stands, even if its caller has yet to commit.
 - After an abort, the built-in script gets the call's original input.
 - When a nested add-on is aborted, its caller carries on, with the built-in script's result.
 - An add-on's ticks and changes include those of all that it calls. If several add-ons run out at
   once, the innermost goes first. Time spent waiting doesn't count as ticks.
+- When an add-on runs out of ticks or changes, the innermost add-on that it's in the middle of calling,
+  and that has used more than half of its own allowance of the same thing in that call, is aborted and
+  disabled instead. Any caller of that one that has no ticks left is then aborted, and stays enabled.
+  - That holds too if the callee's own allowance runs out at the same moment as its caller's.
+  - A callee that returns on its caller's last tick, or is aborted in it for some other reason, is no
+    longer being called, and doesn't take the blame.
 - Each store, allocate and free is one change, even if it repeats an earlier one.
 - A block counts against the innermost add-on that was running when it was allocated, until it's
   freed and that's committed. An add-on that's installed again starts from no blocks.
+- An allocation inside an add-on, or in anything that it calls, is treated as finding the heap empty
+  if it would leave fewer free blocks than the reserve. A built-in script outside any add-on may use
+  every block. The reserve may be larger than the heap, and then add-ons get no blocks.
 - A block leaves the heap as soon as it's allocated, so `free_blocks` shows unfinished add-ons' too.
 - A block's number may be reused once it's freed, and 0 is never a block.
 - A call of a routine whose add-on the task is already inside runs the built-in script.
 - A script can only name regions and routines that were added before it.
 - Locking a lock that the task has does nothing, and so does unlocking one that a caller took.
   Unlocking one that the task doesn't have is a fault.
-- Disabling, replacing or uninstalling an add-on doesn't stop calls of it that are under way. They
-  keep their limits. The kernel keeps every script that it has been given.
+- Replacing or uninstalling an add-on doesn't stop calls of it that are under way. They keep their
+  limits, and if one of them gets it disabled, the rest are aborted. The kernel keeps every script
+  that it has been given.
 - A `Region` or `Routine` from another kernel isn't refused. It means the one with the same number
   here, and the call panics if there is none.
 - Any script may use any region. There are no permissions.
