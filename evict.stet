@@ -39,7 +39,12 @@ pub data Settings {
   // The heap that scripts allocate from has this many blocks, of this many words each.
   blocks: Size = 256,
   block_words: Size = 8,
+  // Add-ons have to leave this many blocks free, for built-in scripts. If it's left out, it's an
+  // eighth of the heap, rounded down.
+  reserve: Size? = none,
 }
+
+fn Settings.reserved_blocks(self) -> Size { @reserve else (@blocks / 8) }
 
 // What an add-on may use. The ticks and changes are for each call, and include all that it calls.
 pub data Allowance {
@@ -271,7 +276,7 @@ pub fn Kernel.block_word(self, region: Region, block: Int, index: Int) -> Int? {
   @committed_word(region, try pool.word_address(block, index))
 }
 
-// How many blocks could be allocated right now.
+// How many blocks a built-in script could allocate right now, which includes the reserve.
 pub fn Kernel.free_blocks(self) -> Size { @core.memory.heap.free_count() }
 
 // Returns the task that holds a region's lock.

@@ -45,7 +45,7 @@ fn calls(label: Str, add_on: Str) {
 }
 
 fn large_abort() {
-  var kernel = Kernel(Settings { turn: 1000, blocks: 1_000_000 })
+  var kernel = Kernel(Settings { turn: 1000, blocks: 1_000_000, reserve: 0 })
   total = kernel.add_region("total", [0], time_limit: 100)
   body = repeated("b = allocate total\nstore total b 0 input\nstore total 0 b")
   kernel.start(extended(edit kernel, "fill", "", "lock total\n{body}\nx = 1 / 0"), 1_000_000)

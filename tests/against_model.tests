@@ -12,8 +12,9 @@ fn compare(seed: Int) -> List<Event> {
   turn = 1 + rng.below(6)
   blocks: Size = 1 + rng.below(6)
   time_limits: List<Size> = List.filled_by(scripts.regions, _ => 1 + rng.below(15))
-  var kernel = Kernel(Settings { turn, blocks, block_words: scripts.block_words })
-  var plain = Model(turn, time_limits, blocks), history = List<Event>()
+  reserve: Size = rng.below(3)
+  var kernel = Kernel(Settings { turn, blocks, block_words: scripts.block_words, reserve })
+  var plain = Model(turn, time_limits, blocks, reserve), history = List<Event>()
   regions = add_regions(edit kernel, time_limits)
   handles = List.filled_by(routines, i => {
     built_in = random_script(edit rng, i, may_loop: false)

@@ -1,4 +1,4 @@
-import evict { Allowance, Kernel, Routine }
+import evict { Allowance, Kernel, Region, Routine, Settings }
 
 // A script is written on one line here, with semicolons for its line breaks.
 pub fn lines(script: Str) -> Text { script.replace("; ", "\n") }
@@ -29,3 +29,11 @@ pub fn finish(edit kernel: Kernel) -> List<Text> {
 
 // Statements that take twice as many ticks as the count, plus one.
 pub fn pause(count: Int) -> Text { "n = {count}; pause:; n = n - 1; if n > 0 goto pause" }
+
+// The wheel has a short time limit and the log a long one. Each has one word, which is 0.
+pub fn kernel_with_wheel_and_log(settings: Settings = Settings {}) -> (Kernel, Region, Region) {
+  var kernel = Kernel(settings)
+  wheel = kernel.add_region("wheel", [0], time_limit: 20)
+  log = kernel.add_region("log", [0], time_limit: 5000)
+  (kernel, wheel, log)
+}

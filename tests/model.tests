@@ -35,6 +35,7 @@ data Task { first_call: (Size, Int)?, calls: List<Call> = [] }
 pub type Model {
   turn: Size,
   time_limits: List<Size>,
+  reserve: Size,
   pub routines: List<Routine> = [],
   pub add_ons: List<AddOn> = [],
   pub readonly free: List<Int>,
@@ -50,8 +51,13 @@ pub type Model {
   pub events: List<Event> = [],
 }
 
-pub fn Model.new(turn: Size, time_limits: [Size], blocks: Size) -> Model {
-  Model { turn, time_limits: copy time_limits, free: List.filled_by(blocks, i => blocks - i) }
+pub fn Model.new(turn: Size, time_limits: [Size], blocks: Size, reserve: Size) -> Model {
+  Model {
+    turn,
+    time_limits: copy time_limits,
+    reserve,
+    free: List.filled_by(blocks, i => blocks - i),
+  }
 }
 
 pub fn Model.start(edit self, routine: Size, input: Int) {
@@ -266,6 +272,7 @@ fn Model.allocate(edit self, task: Size, region: Size) -> Int fails Reason {
   }
 
   block = @free.last() else fail :fault(:out_of_memory)
+  if payer is not none and @free.size - 1 < @reserve { fail :fault(:out_of_memory) }
   @change(task, Draft { region, cell: :home(block), value: region })
   @free.pop()
   if payer is some(add_on) { @charged_to[block] = add_on }

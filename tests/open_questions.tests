@@ -1,6 +1,6 @@
 // Harm that the kernel allows today, because preventing it takes a rule that the spec doesn't give.
 // Each of these is an example for one of the open questions in NOTES.md.
-import evict { Allowance, Kernel, Settings }
+import evict { Kernel }
 
 import ./helpers { extended, finish, pause, routine }
 
@@ -12,29 +12,6 @@ fn kernel_with_wheel_and_log() -> Kernel {
   _ = kernel.add_region("wheel", [], time_limit: 20)
   _ = kernel.add_region("log", [], time_limit: 5000)
   kernel
-}
-
-test "steering fails for want of a block if a stuck add-on was allowed the whole heap" {
-  (blocks, ending) = each((255, "finished with 7"), (256, "the heap had no free block"))
-  var kernel = kernel_with_wheel_and_log()
-  greedy = "lock log; {"b = allocate log; ".repeat(blocks)}{spin}"
-  kernel.start(extended(edit kernel, "map", "", greedy, Allowance { changes: blocks, blocks }), 0)
-  expect kernel.run(300).is_empty()
-  kernel.start(routine(edit kernel, "steer", "lock wheel; b = allocate wheel; return 7"), 0)
-  expect finish(edit kernel)[0].ends_with(ending)
-}
-
-test "a leaking add-on drains the heap if it's installed again and again" {
-  var kernel = kernel_with_wheel_and_log()
-  leak = routine(edit kernel, "leak", "")
-  for _ in 0..32 {
-    kernel.install(leak, "leak+", "lock log\nb = allocate log")
-    for _ in 0..9 { kernel.start(leak, 0) }
-    _ = finish(edit kernel)
-    expect kernel.disabled_add_ons() == ["leak+"]
-  }
-
-  expect kernel.free_blocks() == 0
 }
 
 test "other tasks' turns can use up all of a sound add-on's time limit" {
