@@ -32,7 +32,7 @@ fn Core.allocate(edit self, index: Size, region: u32) -> Size? {
 
   add_on = @tasks[index].transactions.last()?.add_on
   if add_on is some(payer) and @add_ons[payer].blocks_held >= @add_ons[payer].allowance.blocks {
-    @abort(index, @tasks[index].transactions.size - 1, :too_many_blocks)
+    @evict(index, @tasks[index].transactions.size - 1, :too_many_blocks)
     return none
   }
 

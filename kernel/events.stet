@@ -22,9 +22,16 @@ pub type Reason =
   | too_many_blocks
   | hogged_lock(Text)
   | caller_aborted
+  | disabled_elsewhere
 
 // Whether an abort for this reason is the add-on's own doing, and so disables it.
-pub fn Reason.disables(self) -> Bool { self is not (:caller_aborted | :fault(:out_of_memory)) }
+pub fn Reason.disables(self) -> Bool {
+  match self {
+    :fault(fault) => fault is not :out_of_memory
+    :out_of_ticks | :undo_log_full | :too_many_blocks | :hogged_lock(_) => true
+    :caller_aborted | :disabled_elsewhere => false
+  }
+}
 
 Reason is Shown {
   fn text(self) -> Text {
@@ -35,6 +42,7 @@ Reason is Shown {
       :too_many_blocks => "it already had all the blocks that it's allowed"
       :hogged_lock(region) => "it kept a task waiting too long for {region}"
       :caller_aborted => "the add-on that called it was aborted"
+      :disabled_elsewhere => "it was disabled in another task"
     }
   }
 }

@@ -79,7 +79,7 @@ test "those comparisons reach every kind of abort" {
     }
   }
 
-  // Five faults, three allowances, three locks, an aborted caller, and a deadlock of built-in
-  // scripts.
-  expect reasons.size == 13
+  // Five faults, three allowances, three locks, an aborted caller, a call of a disabled add-on,
+  // and a deadlock of built-in scripts.
+  expect reasons.size == 14
 }

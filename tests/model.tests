@@ -353,7 +353,7 @@ fn Model.abort(edit self, task: Size, depth: Size, reason: Reason) {
   calls = copy @tasks[task].calls
   for at in reverse depth..calls.size {
     add_on = calls[at].add_on else continue
-    if at == depth and reason != :fault(:out_of_memory) { @add_ons[add_on].is_disabled = true }
+    if at == depth and is_own_doing(reason) { @add_ons[add_on].is_disabled = true }
     @report(task, :aborted(Abort {
       add_on: @add_ons[add_on].name,
       routine: "routine{calls[at].routine}",
@@ -370,6 +370,17 @@ fn Model.abort(edit self, task: Size, depth: Size, reason: Reason) {
     input,
     variables: [input, 0, 0],
   })
+
+  if not is_own_doing(reason) { return }
+  for other in 0..@tasks.size {
+    if @tasks[other].calls.find_where(call => call.add_on == calls[depth].add_on) is some(at) {
+      @abort(other, at, :disabled_elsewhere)
+    }
+  }
+}
+
+fn is_own_doing(reason: Reason) -> Bool {
+  reason is not (:fault(:out_of_memory) | :disabled_elsewhere)
 }
 
 fn Model.drop_calls(edit self, task: Size, depth: Size) {

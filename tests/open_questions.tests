@@ -34,15 +34,6 @@ test "with equal allowances, a stuck add-on gets its caller disabled, and not it
   expect kernel.disabled_add_ons() == ["sound+"]
 }
 
-test "each task that's already inside a disabled hog gets a time limit of its own" {
-  var kernel = kernel_with_wheel_and_log()
-  hog = extended(edit kernel, "hog", "", "{pause(4)}; lock wheel; {spin}")
-  for _ in 0..3 { kernel.start(hog, 0) }
-  kernel.start(routine(edit kernel, "steer", steer), 0)
-  aborts = kernel.run(1000).filter(event => event.what is :aborted(_))
-  expect aborts.map(event => event.at) == [40, 60, 80]
-}
-
 test "steering can wait for the time limit of a lock that it never takes" {
   var kernel = kernel_with_wheel_and_log()
   kernel.start(extended(edit kernel, "map", "", "lock log; {pause(5)}; lock wheel"), 0)
