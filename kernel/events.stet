@@ -23,13 +23,19 @@ pub type Reason =
   | hogged_lock(Text)
   | caller_aborted
   | disabled_elsewhere
+  | exhausted_caller(Resource)
+  | exhausted_by_callee
+
+// What an add-on's callees share with it.
+pub type Resource = ticks | changes
 
 // Whether an abort for this reason is the add-on's own doing, and so disables it.
 pub fn Reason.disables(self) -> Bool {
   match self {
     :fault(fault) => fault is not :out_of_memory
-    :out_of_ticks | :undo_log_full | :too_many_blocks | :hogged_lock(_) => true
-    :caller_aborted | :disabled_elsewhere => false
+    :out_of_ticks | :undo_log_full | :too_many_blocks | :hogged_lock(_) | :exhausted_caller(_) =>
+      true
+    :caller_aborted | :disabled_elsewhere | :exhausted_by_callee => false
   }
 }
 
@@ -43,6 +49,8 @@ Reason is Shown {
       :hogged_lock(region) => "it kept a task waiting too long for {region}"
       :caller_aborted => "the add-on that called it was aborted"
       :disabled_elsewhere => "it was disabled in another task"
+      :exhausted_caller(resource) => "it used up its caller's {resource.name}"
+      :exhausted_by_callee => "an add-on that it called left it no ticks"
     }
   }
 }

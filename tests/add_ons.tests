@@ -140,7 +140,7 @@ test "a caller and its callee that run out of ticks together are both aborted at
   var kernel = Kernel()
   _ = extended(edit kernel, "inner", "", spin, Allowance { ticks: 4 })
   kernel.start(extended(edit kernel, "outer", "", "x = call inner 0", Allowance { ticks: 5 }), 0)
-  expect kernel.run(5).size == 2 and kernel.disabled_add_ons() == ["inner+", "outer+"]
+  expect kernel.run(5).size == 2 and kernel.disabled_add_ons() == ["inner+"]
 }
 
 test "an add-on that names a region which doesn't exist isn't installed" {

@@ -2,22 +2,39 @@ import evict { Event, Kernel, Settings }
 import random
 
 import ./model { AddOn, Model, Routine }
-import ./scripts { add_regions, random_allowance, random_script, source, visible_data }
+import ./scripts {
+  add_regions, random_allowance, random_script, source, tangled_script, tight_allowance,
+  visible_data,
+}
 
 const routines = 5
 
+fn any_script(
+  edit rng: random.Rng,
+  is_tangled: Bool,
+  callable: Size,
+  may_loop: Bool,
+) -> List<scripts.Statement> {
+  if is_tangled {
+    tangled_script(edit rng, callable, may_loop)
+  } else {
+    random_script(edit rng, callable, may_loop)
+  }
+}
+
 // Makes the same random calls of the kernel and the model, and compares all that a user can see.
-fn compare(seed: Int) -> List<Event> {
+fn compare(seed: Int, is_tangled: Bool) -> List<Event> {
   var rng = random.new(seed)
   turn = 1 + rng.below(6)
   blocks: Size = 1 + rng.below(6)
-  time_limits: List<Size> = List.filled_by(scripts.regions, _ => 1 + rng.below(15))
+  longest = if is_tangled { 40 } else { 15 }
+  time_limits: List<Size> = List.filled_by(scripts.regions, _ => 1 + rng.below(longest))
   reserve: Size = rng.below(3)
   var kernel = Kernel(Settings { turn, blocks, block_words: scripts.block_words, reserve })
   var plain = Model(turn, time_limits, blocks, reserve), history = List<Event>()
   regions = add_regions(edit kernel, time_limits)
   handles = List.filled_by(routines, i => {
-    built_in = random_script(edit rng, i, may_loop: false)
+    built_in = any_script(edit rng, is_tangled, i, may_loop: false)
     plain.routines.push(Routine { built_in })
     kernel.add_routine("routine{i}", source(built_in))
   })
@@ -26,8 +43,9 @@ fn compare(seed: Int) -> List<Event> {
     i = rng.below(routines)
     match if round < 8 { 0 } else { rng.below(20) } {
       0..=2 => {
-        script = random_script(edit rng, routines, may_loop: true)
-        add_on = AddOn { name: "add_on{round}", script, allowance: random_allowance(edit rng) }
+        script = any_script(edit rng, is_tangled, routines, may_loop: true)
+        allowance = if is_tangled { tight_allowance(edit rng) } else { random_allowance(edit rng) }
+        add_on = AddOn { name: "add_on{round}", script, allowance }
         kernel.install(handles[i], add_on.name, source(script), add_on.allowance)
         plain.routines[i].add_on = plain.add_ons.size
         plain.add_ons.push(add_on)
@@ -67,19 +85,25 @@ fn compare(seed: Int) -> List<Event> {
   history
 }
 
-test "the kernel agrees with a plain one that has no undo log" (seed: u32) { _ = compare(seed) }
+test "the kernel agrees with a plain one that has no undo log" (seed: u32) {
+  _ = compare(seed, is_tangled: false)
+}
+
+test "they agree on scripts that nest deeply and wait in chains" (seed: u32) {
+  _ = compare(seed, is_tangled: true)
+}
 
 test "those comparisons reach every kind of abort" {
   set_time_limit(120s)
   var reasons = Set<Text>()
   for seed in 0..100 {
-    for event in compare(seed) {
+    for event in compare(seed, is_tangled: false) + compare(seed, is_tangled: true) {
       if event.what is :aborted(abort) { reasons.add("{abort.reason}") }
       if event.what is :failed(failure) and failure.fault is :deadlock { reasons.add("deadlock") }
     }
   }
 
   // Five faults, three allowances, three locks, an aborted caller, a call of a disabled add-on,
-  // and a deadlock of built-in scripts.
-  expect reasons.size == 14
+  // two allowances that a callee used up, its caller, and a deadlock of built-in scripts.
+  expect reasons.size == 17
 }

@@ -1,7 +1,7 @@
 // A slow, plain kernel to compare the real one with. It shares none of its code, and has no undo
 // log: an add-on's changes are drafts that its call keeps to itself, and an abort just drops the
 // call.
-import evict { Abort, Allowance, Event, Failure, Fault, Outcome, Reason, TaskId }
+import evict { Abort, Allowance, Event, Failure, Fault, Outcome, Reason, Resource, TaskId }
 
 import ./scripts { Place, Statement, Value, block_words, line_of, region_words, regions }
 
@@ -82,10 +82,7 @@ pub fn Model.tick(edit self) {
   if runner is some(task) {
     for edit call in @tasks[task].calls { call.ticks_used += 1 }
     @execute(task) catch reason { @stop(task, reason) }
-    while @innermost(task, (_, call, allowance) => call.ticks_used >= allowance.ticks)
-        is some(depth) {
-      @abort(task, depth, :out_of_ticks)
-    }
+    while @out_of_ticks(task) is some(depth) { @run_out(task, depth, :ticks) }
   }
 
   for region in 0..regions { @enforce_time_limit(region) }
@@ -248,6 +245,43 @@ fn Model.full_log(self, task: Size) -> Size? {
   @innermost(task, (depth, _, allowance) => @drafts(task, depth).size >= allowance.changes)
 }
 
+fn Model.out_of_ticks(self, task: Size) -> Size? {
+  @innermost(task, (_, call, allowance) => call.ticks_used >= allowance.ticks)
+}
+
+// What the add-on at this depth has used in its present call, and what it's allowed.
+fn Model.usage(self, task: Size, depth: Size, resource: Resource) -> (Int, Int) {
+  call = @tasks[task].calls[depth]
+  allowance = @add_ons[call.add_on else panic("it's an add-on")].allowance
+  match resource {
+    :ticks => (call.ticks_used, allowance.ticks)
+    :changes => (@drafts(task, depth).size, allowance.changes)
+  }
+}
+
+// The callee that takes the blame, if the add-on at this depth has run out.
+fn Model.scapegoat(self, task: Size, depth: Size, resource: Resource) -> Size? {
+  (used, allowed) = @usage(task, depth, resource)
+  if used < allowed { return none }
+  @innermost(task, (at, _, _) => {
+    (its_use, its_allowance) = @usage(task, at, resource)
+    at > depth and its_use * 2 > its_allowance
+  })
+}
+
+// The add-on at this depth is the innermost that has run out.
+fn Model.run_out(edit self, task: Size, depth: Size, resource: Resource) {
+  if @scapegoat(task, depth, resource) is some(callee) {
+    @abort(task, callee, :exhausted_caller(resource))
+  } else {
+    caller = @innermost(task, (at, _, _) => @scapegoat(task, at, resource) == depth)
+    @abort(task, depth, if resource is :ticks { :out_of_ticks } else { :undo_log_full })
+    if caller is none { return }
+  }
+
+  while @out_of_ticks(task) is some(at) { @abort(task, at, :exhausted_by_callee) }
+}
+
 fn Model.change(edit self, task: Size, draft: Draft) fails Reason {
   if @full_log(task) is not none { fail :undo_log_full }
   if @add_on_depth(task) is none { @apply(draft) } else { @top(task).drafts.push(draft) }
@@ -337,8 +371,11 @@ fn Model.finish(edit self, task: Size, result: Int) {
 }
 
 fn Model.stop(edit self, task: Size, reason: Reason) {
-  depth = if reason is :undo_log_full { @full_log(task) } else { @add_on_depth(task) }
-  if depth is some(culprit) { return @abort(task, culprit, reason) }
+  if reason is :undo_log_full and @full_log(task) is some(full) {
+    return @run_out(task, full, :changes)
+  }
+
+  if @add_on_depth(task) is some(culprit) { return @abort(task, culprit, reason) }
   :fault(fault) = reason else panic("only an add-on has an allowance")
   call = copy @top(task)
   @drop_calls(task, 0)
@@ -380,7 +417,7 @@ fn Model.abort(edit self, task: Size, depth: Size, reason: Reason) {
 }
 
 fn is_own_doing(reason: Reason) -> Bool {
-  reason is not (:fault(:out_of_memory) | :disabled_elsewhere)
+  reason is not (:fault(:out_of_memory) | :disabled_elsewhere | :exhausted_by_callee)
 }
 
 fn Model.drop_calls(edit self, task: Size, depth: Size) {

@@ -4,7 +4,6 @@ import evict { Kernel }
 
 import ./helpers { extended, finish, pause, routine }
 
-const spin = "spin:; goto spin"
 const steer = "lock wheel; return 7"
 
 fn kernel_with_wheel_and_log() -> Kernel {
@@ -22,14 +21,6 @@ test "other tasks' turns can use up all of a sound add-on's time limit" {
   kernel.start(routine(edit kernel, "steer", "{pause(4)}; {steer}"), 0)
   busy = routine(edit kernel, "busy", pause(10))
   for _ in 0..2 { kernel.start(busy, 0) }
-  _ = finish(edit kernel)
-  expect kernel.disabled_add_ons() == ["sound+"]
-}
-
-test "with equal allowances, a stuck add-on gets its caller disabled, and not itself" {
-  var kernel = Kernel()
-  _ = extended(edit kernel, "stuck", "", spin)
-  kernel.start(extended(edit kernel, "sound", "", "x = call stuck 0"), 0)
   _ = finish(edit kernel)
   expect kernel.disabled_add_ons() == ["sound+"]
 }

@@ -62,8 +62,33 @@ pub fn random_script(
   script + [:finish(:variable(rng.below(3)))]
 }
 
+// Like random_script, but it never faults, so calls nest deeply and tasks wait in chains.
+pub fn tangled_script(edit rng: Rng, callable: Size, may_loop: Bool) -> List<Statement> {
+  var region = rng.below(regions)
+  var script: List<Statement> = [:lock(region)]
+  for at in 1..2 + rng.below(6) {
+    script.push(match rng.below(10) {
+      0..=1 => {
+        region = rng.below(regions)
+        :lock(region)
+      }
+      2..=3 => :store(Place { region, block: none, index: :number(0) }, :number(rng.below(9)))
+      4..=6 if callable > 0 => :call(1, rng.below(callable), :number(0))
+      7 if may_loop => :jump_if_less(:number(0), :number(1), rng.below(at + 1))
+      else => :add(2, :variable(2), :number(1))
+    })
+  }
+
+  script + [:finish(:variable(2))]
+}
+
 pub fn random_allowance(edit rng: Rng) -> Allowance {
   Allowance { ticks: 1 + rng.below(80), changes: rng.below(10), blocks: rng.below(4) }
+}
+
+// These are small and alike, so a caller often runs out late in its callee's allowance.
+pub fn tight_allowance(edit rng: Rng) -> Allowance {
+  Allowance { ticks: 8 + rng.below(8), changes: 2 + rng.below(2) }
 }
 
 // Each statement has a label on the line above it.
