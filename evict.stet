@@ -8,6 +8,7 @@ pub module
 part kernel/add_ons
 part kernel/blocks
 part kernel/calls
+part kernel/chains
 part kernel/events
 part kernel/locking
 part kernel/rules/data
@@ -114,6 +115,10 @@ type Core {
   next_check: Int = Int.max_value(),
   // For proofs, the first region that evict_hogs has yet to look at, while it's running.
   unchecked_from: ProofOnly<Int?> = proof_only(none),
+  // The regions whose locks may have waiters and a holder that's waiting outside any add-on, and
+  // the stalls that there were among them after the last slice.
+  chained: Set<u32> = Set(),
+  stalls: List<Stall> = [],
   events: List<Event> = [],
   now: Int = 0,
 }

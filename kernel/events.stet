@@ -21,6 +21,7 @@ pub type Reason =
   | undo_log_full
   | too_many_blocks
   | hogged_lock(Text)
+  | blocked_holder(Text)
   | caller_aborted
   | disabled_elsewhere
   | exhausted_caller(Resource)
@@ -35,7 +36,7 @@ pub fn Reason.disables(self) -> Bool {
     :fault(fault) => fault is not :out_of_memory
     :out_of_ticks | :undo_log_full | :too_many_blocks | :hogged_lock(_) | :exhausted_caller(_) =>
       true
-    :caller_aborted | :disabled_elsewhere | :exhausted_by_callee => false
+    :blocked_holder(_) | :caller_aborted | :disabled_elsewhere | :exhausted_by_callee => false
   }
 }
 
@@ -47,6 +48,7 @@ Reason is Shown {
       :undo_log_full => "its undo log was full"
       :too_many_blocks => "it already had all the blocks that it's allowed"
       :hogged_lock(region) => "it kept a task waiting too long for {region}"
+      :blocked_holder(region) => "it blocked the holder of {region} for too long"
       :caller_aborted => "the add-on that called it was aborted"
       :disabled_elsewhere => "it was disabled in another task"
       :exhausted_caller(resource) => "it used up its caller's {resource.name}"

@@ -7,8 +7,8 @@ pub type Lock {
   waiters: Deque<Size> = Deque(),
   // When this holder began to keep somebody waiting. It means nothing while there's no waiter.
   pub readonly contended_since: Int = 0,
-  // The holder may call an add-on many times, and those calls share one time limit. This is what
-  // was left of it when the last of them ended.
+  // The holder may call an add-on, or be blocked by it, many times, and all of that shares one time
+  // limit. This is what was left of it when the add-on was last charged.
   unspent: Map<Size, Size> = Map(),
   // The time before this has been charged to add-ons, as far as it was theirs.
   pub readonly charged_until: Int = 0,
@@ -29,6 +29,8 @@ pub fn Lock.has_waiter(self) -> Bool {
 
   not @waiters.is_empty()
 }
+
+pub fn Lock.has_waiter_besides(self, task: Size) -> Bool { @waiters.any(waiter => waiter != task) }
 
 // Takes the lock and returns true if it's free, and otherwise joins the queue.
 pub fn Lock.acquire(edit self, task: Size, now: Int) -> Bool {
@@ -83,7 +85,7 @@ pub fn Lock.deadline(self, add_on: Size, began: Int) -> Int? {
 
 pub fn Lock.time_left(self, add_on: Size) -> Size { @unspent.get(add_on) else @time_limit }
 
-// Notes that a call of an add-on is ending, so that its next only gets the time that it has left.
+// Notes that an add-on has been in the way since it began, so that it only gets what's left later.
 pub fn Lock.charge(edit self, add_on: Size, began: Int, now: Int) {
   proved require max(@charged_until, began) <= now
   claim @only_charged(old self)

@@ -25,6 +25,7 @@ fn Core.lock(edit self, index: Size, region: u32) {
   } else {
     @tasks[index].state = :waiting(region)
     @watch(region)
+    @watch_chains(index, region)
     prove @timers_are_right()
   }
 }

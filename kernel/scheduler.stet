@@ -36,7 +36,7 @@ fn Core.run_slice(edit self, limit: Size) -> Size {
   proved require @is_sound() and @is_up_to_date()
   claim @is_sound() and @is_up_to_date() and @turn_is_live()
 
-  budget = min(min(limit, @turn_left), @next_check - @now)
+  budget = @within_stall_limits(min(min(limit, @turn_left), @next_check - @now))
   ticks = if @runner_for(@turns[0]) is some(runner) {
     @run_task(runner, budget)
   } else {
@@ -44,7 +44,10 @@ fn Core.run_slice(edit self, limit: Size) -> Size {
     budget
   }
 
+  // An add-on's own locks come first, since an abort for one of those disables it.
+  @charge_stalls(began: @now - ticks)
   if @now >= @next_check { @evict_hogs() }
+  if not @chained.is_empty() { @abort_overdue_stalls() }
   @turn_left -= ticks
   if @turn_left == 0 or @tasks[@turns[0]].state is :ended { @pass_turn() }
   ticks

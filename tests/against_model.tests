@@ -103,7 +103,8 @@ test "those comparisons reach every kind of abort" {
     }
   }
 
-  // Five faults, three allowances, three locks, an aborted caller, a call of a disabled add-on,
-  // two allowances that a callee used up, its caller, and a deadlock of built-in scripts.
-  expect reasons.size == 17
+  // Five faults, three allowances, three locks that are hogged or whose holders are blocked, an
+  // aborted caller, a call of a disabled add-on, two allowances that a callee used up, its caller,
+  // and a deadlock of built-in scripts.
+  expect reasons.size == 20
 }

@@ -38,6 +38,27 @@ test "a long deadlock costs only its one add-on, even with other tasks queued be
   expect events.size == size + 1 and events[1..].all(event => event.ends_with("finished with 0"))
 }
 
+test "a time limit passes along a long chain, whichever end its regions were added from" {
+  var kernel = Kernel(Settings { turn: 1 })
+  var places = List.filled_by(size, i => i)
+  if each(false, true) { places.reverse() }
+  for i in places {
+    _ = kernel.add_region("r{i}", [0], if i == 0 { 50 } else { 5000 })
+  }
+
+  for i in 0..size - 1 {
+    kernel.start(routine(edit kernel, "link{i}", "lock r{i}; lock r{i + 1}"), 0)
+  }
+
+  kernel.start(extended(edit kernel, "last", "", "lock r{size - 1}; spin:; goto spin"), 0)
+  kernel.start(routine(edit kernel, "steer", "lock r0"), 0)
+
+  // The chain is whole from the second turn of its last link.
+  expect finish(edit kernel)[0]
+    == "tick {2 * size + 50}: task {size} aborted last+ in last, line 3: "
+      + "it blocked the holder of r0 for too long"
+}
+
 test "each of many hogs is aborted one time limit after its own waiter came" {
   var kernel = kernel_with_regions(time_limit: 300)
   for i in 0..size {

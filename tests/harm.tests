@@ -4,7 +4,9 @@ import evict { Allowance, Event, Kernel, Settings }
 import random
 
 import ./helpers { finish, routine }
-import ./scripts { Statement, add_regions, random_allowance, random_script, source, visible_data }
+import ./scripts {
+  Statement, add_regions, random_allowance, random_script, source, tangled_script, visible_data,
+}
 
 const routines = 4
 
@@ -99,6 +101,32 @@ test "an add-on costs steering one time limit at most, however often it's called
 
   // With no add-ons, each call would take two ticks, and each task two more.
   events = kernel.run(2 * calls.size + 4 + add_ons * time_limit)
+  expect events.any(event => event.task == task and event.what == :finished(7))
+}
+
+test "no add-on can stall steering by blocking the built-in scripts in its way" (seed: u32) {
+  var rng = random.new(seed)
+  turn = 1 + rng.below(8)
+  time_limit = 1 + rng.below(20)
+  var kernel = Kernel(Settings { turn })
+  _ = add_regions(edit kernel, [time_limit, 1_000_000, 1_000_000])
+  others = List.filled_by(routines, i => kernel.add_routine("routine{i}", ""))
+  for other in others {
+    script = source(tangled_script(edit rng, routines, may_loop: true))
+    kernel.install(other, "any", script, Allowance { ticks: 1 << 50, changes: 1 << 50 })
+  }
+
+  hogs = 1 + rng.below(6)
+  for _ in 0..hogs { kernel.start(others[rng.below(routines)], 0) }
+  _ = kernel.run(rng.below(20))
+  kernel.start(routine(edit kernel, "lower", "lock region1; lock region2"), 0)
+  kernel.start(routine(edit kernel, "upper", "lock region0; lock region1; lock region2"), 0)
+  _ = kernel.run(rng.below(50))
+  task = kernel.start(routine(edit kernel, "steer", "lock region0; return 7"), 0)
+
+  // Each add-on may block the upper script for one time limit, and hold steering's lock for one in
+  // each task. Every other task may have a turn before each of the nine built-in instructions.
+  events = kernel.run(routines * (1 + hogs) * time_limit + 9 * ((hogs + 2) * turn + 1))
   expect events.any(event => event.task == task and event.what == :finished(7))
 }
 

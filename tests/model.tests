@@ -45,7 +45,8 @@ pub type Model {
   pub readonly turns: List<Size> = [],
   turn_used: Size = 0,
   queues: List<List<Size>> = [[], [], []],
-  // Each tick for which a lock's holder has kept somebody waiting, with its outermost add-on then.
+  // Each tick for which a lock's holder has kept somebody waiting, with its outermost add-on then,
+  // or the add-on that was blocking it.
   waited: List<List<Size?>> = [[], [], []],
   pub readonly now: Int = 0,
   pub events: List<Event> = [],
@@ -75,7 +76,8 @@ pub fn Model.tick(edit self) {
   @now += 1
   for region in 0..regions {
     if not @queues[region].is_empty() and @holder(region) is some(task) {
-      @waited[region].push(@outermost_add_on(task))
+      blocking = @blocking_call(region).map(((other, depth)) => @tasks[other].calls[depth].add_on)
+      @waited[region].push(blocking else @outermost_add_on(task))
     }
   }
 
@@ -86,6 +88,7 @@ pub fn Model.tick(edit self) {
   }
 
   for region in 0..regions { @enforce_time_limit(region) }
+  while @enforce_along_a_chain() {}
 
   @turn_used += 1
   if not @turns.has(owner) {
@@ -336,15 +339,41 @@ fn Model.hand_over(edit self, region: Size) {
 fn Model.enforce_time_limit(edit self, region: Size) {
   if @queues[region].is_empty() { return }
   task = @holder(region) else panic("a lock with a queue has a holder")
-  calls = copy @tasks[task].calls
-  taker = calls.find_where(call => call.locks.has(region)) else panic("some call has it")
-  depth = @innermost(task, (at, _, _) => at <= taker)
-    else calls.find_where(call => call.add_on is not none)
-    else return
+  depth = @answers_for(task, region) else return
   running = @outermost_add_on(task)
   if @waited[region].count(add_on => add_on == running) >= @time_limits[region] {
     @abort(task, depth, :hogged_lock("region{region}"))
   }
+}
+
+fn Model.answers_for(self, task: Size, region: Size) -> Size? {
+  calls = @tasks[task].calls
+  taker = calls.find_where(call => call.locks.has(region)) else panic("some call has it")
+  @innermost(task, (at, _, _) => at <= taker) else calls.find_where(call => call.add_on is not none)
+}
+
+// The task and depth of the add-on that's blocking a region's built-in holder, if another task
+// waits.
+fn Model.blocking_call(self, region: Size) -> (Size, Size)? {
+  chain = @chain(try @holder(region))
+  at = try chain.find_where(task => @add_on_depth(task) is not none)
+  if at == 0 or @queues[region].all(waiter => waiter == chain[at]) { return none }
+  wanted = @queues.find_where(queue => queue.has(chain[at - 1])) else panic("it's waiting")
+  (chain[at], try @answers_for(chain[at], wanted))
+}
+
+// Returns whether it aborted an add-on.
+fn Model.enforce_along_a_chain(edit self) -> Bool {
+  for region in 0..regions {
+    (task, depth) = @blocking_call(region) else continue
+    blocking = @tasks[task].calls[depth].add_on
+    if @waited[region].count(add_on => add_on == blocking) >= @time_limits[region] {
+      @abort(task, depth, :blocked_holder("region{region}"))
+      return true
+    }
+  }
+
+  false
 }
 
 fn Model.call(edit self, task: Size, routine: Size, input: Int) {
@@ -417,7 +446,10 @@ fn Model.abort(edit self, task: Size, depth: Size, reason: Reason) {
 }
 
 fn is_own_doing(reason: Reason) -> Bool {
-  reason is not (:fault(:out_of_memory) | :disabled_elsewhere | :exhausted_by_callee)
+  reason is not (:fault(:out_of_memory)
+    | :blocked_holder(_)
+    | :disabled_elsewhere
+    | :exhausted_by_callee)
 }
 
 fn Model.drop_calls(edit self, task: Size, depth: Size) {

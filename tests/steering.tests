@@ -108,7 +108,7 @@ test "steering that meets a hog at each of its locks waits one time limit for ea
   ]
 }
 
-test "steering behind a built-in script that waits for a hog is freed by that lock's limit" {
+test "steering behind a built-in script that waits for a hog is freed by the wheel's limit" {
   var kernel = kernel_with_wheel_and_boom()
   kernel.start(extended(edit kernel, "map", "", "lock boom; store boom 0 9; {spin}", unlimited), 0)
   steering = routine(edit kernel, "steer", both)
@@ -117,10 +117,10 @@ test "steering behind a built-in script that waits for a hog is freed by that lo
 
   // Task 2 has the wheel, which task 3 wants, and asks for the boom at tick 6.
   expect finish(edit kernel) == [
-    "tick 36: task 1 aborted and disabled map+ in map, line 4: {too_long} boom",
-    "tick 37: task 1 finished with 0",
-    "tick 40: task 2 finished with 3",
-    "tick 45: task 3 finished with 3",
+    "tick 16: task 1 aborted map+ in map, line 4: it blocked the holder of wheel for too long",
+    "tick 19: task 1 finished with 0",
+    "tick 20: task 2 finished with 3",
+    "tick 25: task 3 finished with 3",
   ]
 }
 

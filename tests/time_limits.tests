@@ -1,6 +1,6 @@
 import evict { Kernel, Settings }
 
-import ./helpers { extended, finish, pause, routine }
+import ./helpers { extended, finish, kernel_with_wheel_and_log, pause, routine }
 
 const hog = "lock wheel; store wheel 0 99; spin:; goto spin"
 const steer = "lock wheel; x = load wheel 0; return x"
@@ -152,4 +152,16 @@ test "steering survives a deadlock with an add-on, whichever of them completes i
   for started in routines { kernel.start(started, 0) }
   expect finish(edit kernel).any(event => event.ends_with("finished with 1"))
   expect kernel.disabled_add_ons() == ["map+"]
+}
+
+test "other tasks' turns can use up all of a sound add-on's time limit" {
+  var (kernel, _, _) = kernel_with_wheel_and_log()
+
+  // Each of these asks for the lock on the last tick of its turn.
+  kernel.start(extended(edit kernel, "sound", "", "{pause(4)}; lock wheel; return 1"), 0)
+  kernel.start(routine(edit kernel, "steer", "{pause(4)}; lock wheel; return 7"), 0)
+  busy = routine(edit kernel, "busy", pause(10))
+  for _ in 0..2 { kernel.start(busy, 0) }
+  _ = finish(edit kernel)
+  expect kernel.disabled_add_ons() == ["sound+"]
 }

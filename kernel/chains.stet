@@ -1,0 +1,92 @@
+// Passes a lock's time limit along a chain of waits.
+//
+// If a built-in script holds a lock and waits for another, the add-on at the end of that chain is
+// in the way of both. A chain only changes between slices, so the kernel looks at them after each,
+// and charges a whole slice at a time. While there's no chain, that costs next to nothing.
+part of evict
+
+// A task's add-on, at this level of nesting, is using up a region's time limit by blocking its
+// holder.
+data Stall { region: u32, task: Size, level: Size, add_on: Size }
+
+// Returns the lock that this one's holder is waiting for, if it's outside any add-on.
+fn Core.next_lock(self, region: u32) -> u32? {
+  holder = @tasks[try @memory.areas[region].lock.holder]
+  :waiting(wanted) = holder.state else return none
+  if holder.transactions.is_empty() { wanted } else { none }
+}
+
+fn Core.is_chained(self, region: u32) -> Bool {
+  @memory.areas[region].lock.has_waiter() and @next_lock(region) is not none
+}
+
+// Notes the chains that a task makes by beginning to wait for a lock.
+fn Core.watch_chains(edit self, index: Size, wanted: u32) {
+  if @is_chained(wanted) { @chained.add(wanted) }
+  if not @tasks[index].transactions.is_empty() { return }
+  for region in @tasks[index].held {
+    if @is_chained(region) { @chained.add(region) }
+  }
+}
+
+// Returns how many of these ticks can pass before a stall reaches its time limit.
+fn Core.within_stall_limits(self, ticks: Size) -> Size {
+  var allowed = ticks
+  for stall in @stalls { allowed = min(allowed, @time_left_for(stall)) }
+  allowed
+}
+
+fn Core.time_left_for(self, stall: Stall) -> Size {
+  @memory.areas[stall.region].lock.time_left(stall.add_on)
+}
+
+// Charges a slice to the add-ons that were stalling others when it began.
+fn Core.charge_stalls(edit self, began: Int) {
+  for stall in @stalls {
+    @memory.areas[stall.region].lock.charge(stall.add_on, began, @now)
+  }
+}
+
+// An abort can hand its lock to another call that has no time left, so each is followed by a new
+// look.
+fn Core.abort_overdue_stalls(edit self) {
+  loop {
+    @find_stalls()
+    overdue = @stalls.filter(each => @time_left_for(each) == 0)
+    stall = overdue.min_by(each => each.region) else return
+    @abort(stall.task, stall.level, :blocked_holder(@memory.areas[stall.region].name))
+  }
+}
+
+fn Core.find_stalls(edit self) {
+  var chained = replace(edit @chained, Set()), ends = Map<u32, u32>()
+  chained.retain(region => @is_chained(region))
+  @stalls = chained.filter_map(region => {
+    @stall_at(region, @last_lock(try @next_lock(region), edit ends))
+  })
+
+  @chained = chained
+}
+
+// Follows a chain to its end, and notes that for each lock on the way, so that none is passed
+// twice. A chain has no cycle, since the built-in script that would complete one fails instead.
+fn Core.last_lock(self, region: u32, edit ends: Map<u32, u32>) -> u32 {
+  var at = region, passed = List<u32>()
+  while not ends.has(at) and @next_lock(at) is some(next) {
+    passed.push(at)
+    at = next
+  }
+
+  last = ends.get(at) else at
+  for each in passed { ends[each] = last }
+  last
+}
+
+// Returns the stall at a region whose chain ends at this lock, if an add-on answers for that, and a
+// task other than the add-on's is waiting for the region.
+fn Core.stall_at(self, region: u32, last: u32) -> Stall? {
+  task = try @memory.areas[last].lock.holder
+  level = try @answerable(task, last)
+  if not @memory.areas[region].lock.has_waiter_besides(task) { return none }
+  Stall { region, task, level, add_on: @tasks[task].transactions[level].add_on }
+}
