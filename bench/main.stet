@@ -66,6 +66,27 @@ fn crowd() {
   })
 }
 
+fn disabled_crowd() {
+  var kernel = Kernel(Settings { turn: 2 })
+  _ = kernel.add_region("total", [0], time_limit: 100)
+  kernel.start(kernel.add_routine("hold", "lock total\n{repeated("")}"), 1 << 40)
+  routine = extended(edit kernel, "wait", "", "x = 1 / input\nlock total")
+  for _ in 0..200_000 { kernel.start(routine, 1) }
+  kernel.start(routine, 0)
+  timed("a waiting call, whose add-on is then disabled", 200_000, () => {
+    kernel.run(2 * 200_001 + 1).size == 200_001
+  })
+}
+
+fn chain() {
+  var kernel = Kernel()
+  for name in ["wheel", "log"] { _ = kernel.add_region(name, [0], time_limit: 1 << 40) }
+  kernel.start(extended(edit kernel, "slow", "", "lock log\n{repeated("")}"), 10_000_000)
+  kernel.start(kernel.add_routine("record", "lock wheel\nlock log"), 0)
+  kernel.start(kernel.add_routine("steer", "lock wheel"), 0)
+  timed("an instruction, at the end of a chain", 20_000_000, () => kernel.run(1 << 40).size == 3)
+}
+
 fn many_locks() {
   var kernel = Kernel(), script = ""
   for i in 0..100_000 {
@@ -88,5 +109,7 @@ fn main() {
   calls("a task whose add-on aborts, and falls back", count.replace("return x", "x = 1 / 0"))
   large_abort()
   crowd()
+  disabled_crowd()
+  chain()
   many_locks()
 }

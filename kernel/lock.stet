@@ -69,10 +69,16 @@ pub fn Lock.release(edit self, now: Int) -> Size? {
 }
 
 pub fn Lock.stop_waiting(edit self, task: Size) {
+  proved require @times_queued(task) <= 1
   claim @queue() == (old self).queue().filter(waiter => waiter != task)
   claim @holder == old @holder and @contended_since == old @contended_since
 
-  @waiters.retain(waiter => waiter != task)
+  // Disabling an add-on can take a whole queue away, usually from the front.
+  if @waiters.first() == task {
+    @waiters.pop_front()
+  } else {
+    @waiters.retain(waiter => waiter != task)
+  }
 }
 
 // Returns the time by which an add-on that began at this time has to be out of the way.
