@@ -12,10 +12,12 @@ part kernel/chains
 part kernel/events
 part kernel/locking
 part kernel/rules/data
+part kernel/rules/reasons
 part kernel/rules/tasks
 part kernel/rules/time
 part kernel/scheduler
 part kernel/watchdog
+part proofs/aborts
 part proofs/blocks
 part proofs/locks
 

@@ -22,6 +22,8 @@ fn Core.is_chained(self, region: u32) -> Bool {
 
 // Notes the chains that a task makes by beginning to wait for a lock.
 fn Core.watch_chains(edit self, index: Size, wanted: u32) {
+  claim identical(self, Core { ..old self, chained: @chained })
+
   if @is_chained(wanted) { @chained.add(wanted) }
   if not @tasks[index].transactions.is_empty() { return }
   for region in @tasks[index].held {
@@ -31,6 +33,8 @@ fn Core.watch_chains(edit self, index: Size, wanted: u32) {
 
 // Returns how many of these ticks can pass before a stall reaches its time limit.
 fn Core.within_stall_limits(self, ticks: Size) -> Size {
+  claim result <= ticks
+
   var allowed = ticks
   for stall in @stalls { allowed = min(allowed, @time_left_for(stall)) }
   allowed
@@ -42,7 +46,17 @@ fn Core.time_left_for(self, stall: Stall) -> Size {
 
 // Charges a slice to the add-ons that were stalling others when it began.
 fn Core.charge_stalls(edit self, began: Int) {
+  proved require @is_sound() and began <= @now
+  claim @is_sound() and @only_charged(old self)
+
   for stall in @stalls {
+    invariant @only_charged(old self) and @timers_are_right()
+
+    if @memory.areas[stall.region].lock.holder is some(holder)
+        and not @tasks[holder].transactions.is_empty() {
+      panic("a holder that was waiting when the slice began hasn't run since")
+    }
+
     @memory.areas[stall.region].lock.charge(stall.add_on, began, @now)
   }
 }
@@ -50,7 +64,12 @@ fn Core.charge_stalls(edit self, began: Int) {
 // An abort can hand its lock to another call that has no time left, so each is followed by a new
 // look.
 fn Core.abort_overdue_stalls(edit self) {
+  proved require @is_sound()
+  claim @is_sound()
+
   loop {
+    invariant @is_sound()
+
     @find_stalls()
     overdue = @stalls.filter(each => @time_left_for(each) == 0)
     stall = overdue.min_by(each => each.region) else return
@@ -59,6 +78,12 @@ fn Core.abort_overdue_stalls(edit self) {
 }
 
 fn Core.find_stalls(edit self) {
+  proved require @is_sound()
+  claim identical(self, Core { ..old self, chained: @chained, stalls: @stalls })
+  claim every stall in @stalls {
+    stall.task < @tasks.size and stall.level < @tasks[stall.task].transactions.size
+  }
+
   var chained = replace(edit @chained, Set()), ends = Map<u32, u32>()
   chained.retain(region => @is_chained(region))
   @stalls = chained.filter_map(region => {

@@ -35,13 +35,14 @@ spec fn Core.has_new_header(
   area = before.memory.areas[region]
   is_logged = not was.transactions.is_empty()
   0 <= address < before.memory.words.size
+    and @memory.words == before.memory.words.with_item_at(address, header)
     and @tasks.size == before.tasks.size
     and identical(self, Core {
       ..before,
       tasks: before.tasks.with_item_at(index, Task { ..was, undo: @tasks[index].undo }),
       memory: Memory {
         ..before.memory,
-        words: before.memory.words.with_item_at(address, header),
+        words: @memory.words,
         areas: before.memory.areas.with_item_at(region, Area {
           ..area,
           pinned_by: if is_logged {

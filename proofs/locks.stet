@@ -4,7 +4,7 @@ part of evict
 // Whether all that has happened to memory is that some of this task's locks were released.
 spec fn Core.only_released(self, before: Core, index: Size) -> Bool {
   identical(@memory, Memory { ..before.memory, areas: @memory.areas })
-    and @tasks.size == before.tasks.size
+    and @only_aborted(before)
     and keeps_others_locks(before.memory.areas, @memory.areas, index)
     and restarted_timers(before.memory.areas, @memory.areas, @now)
     and every region, area in @memory.areas {
