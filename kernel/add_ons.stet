@@ -137,9 +137,28 @@ fn Core.disable(edit self, add_on: Size) {
     each.is_disabled == ((old @add_ons)[at].is_disabled or at == add_on)
   }
 
+  // A task that isn't inside this add-on loses no call.
+  claim every at, was in old @tasks {
+    was.transactions.any(each => each.add_on == add_on)
+      or @tasks[at].transactions.size == was.transactions.size
+  }
+
   var inside = @turns.filter(index => @tasks[index].level_of(add_on) is not none).into_list()
   inside.sort_by(index => Int(@tasks[index].id))
-  for index in inside {
+  prove every at, task in @tasks {
+    if task.level_of(add_on) is not none { inside.has(at) }
+  }
+
+  for done, index in inside {
+    invariant every at, was in old @tasks {
+      was.transactions.any(each => each.add_on == add_on)
+        or @tasks[at].transactions.size == was.transactions.size
+    }
+
+    invariant every at, task in @tasks {
+      if task.transactions.any(each => each.add_on == add_on) { inside[done..].has(at) }
+    }
+
     invariant @is_sound() and @only_aborted(old self)
     invariant @add_ons.size == old @add_ons.size
       and every at, each in @add_ons { each.is_disabled == (old @add_ons)[at].is_disabled }
@@ -164,7 +183,7 @@ fn Core.abort(edit self, index: Size, level: Size, take reason: Reason) {
   spec was = (old @tasks)[index]
   spec aborted = was.transactions[level]
   claim @is_sound() and identical(@tasks[index].transactions, was.transactions[..level])
-  claim @only_aborted(old self)
+  claim @only_aborted(old self) and keeps_others_calls(old @tasks, @tasks, index)
 
   // Kernel data is restored exactly, and nothing that was committed is lost.
   claim (old self).is_undone_in(@memory.words, index, level) and @committed == old @committed
@@ -223,7 +242,7 @@ fn Core.roll_back(edit self, index: Size, level: Size) {
   spec was = (old @tasks)[index]
   spec undone = was.transactions[level]
   claim @is_sound() and identical(@tasks[index].transactions, was.transactions[..level])
-  claim @only_aborted(old self)
+  claim @only_aborted(old self) and keeps_others_calls(old @tasks, @tasks, index)
   claim @tasks[index].held == was.held and @tasks[index].frames == was.frames
   claim none_is_pinned(was.held[undone.held_before.size..], @memory.areas)
   claim has_taken_back((old @memory).heap, @memory.heap, was.allocated[undone.allocated_mark..])

@@ -117,7 +117,7 @@ fn Core.stop_waiting(edit self, index: Size) {
   proved require @is_sound()
   claim @is_sound()
   claim identical(@memory, Memory { ..old @memory, areas: @memory.areas })
-  claim @only_aborted(old self)
+  claim @only_aborted(old self) and keeps_others_calls(old @tasks, @tasks, index)
 
   :waiting(region) = @tasks[index].state else return
   @memory.areas[region].lock.stop_waiting(index)

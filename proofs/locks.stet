@@ -5,6 +5,7 @@ part of evict
 spec fn Core.only_released(self, before: Core, index: Size) -> Bool {
   identical(@memory, Memory { ..before.memory, areas: @memory.areas })
     and @only_aborted(before)
+    and keeps_others_calls(before.tasks, @tasks, index)
     and keeps_others_locks(before.memory.areas, @memory.areas, index)
     and restarted_timers(before.memory.areas, @memory.areas, @now)
     and every region, area in @memory.areas {
