@@ -126,6 +126,8 @@ type Core {
 }
 
 pub fn Kernel.new(settings: Settings = Settings {}) -> Kernel {
+  claim result.core.settings == settings
+
   memory = Memory(settings.blocks, settings.block_words)
   core = Core {
     settings,

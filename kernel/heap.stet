@@ -23,6 +23,8 @@ pub type Heap {
 
 pub spec fn Heap.home(self, block: Int) -> u32? { @homes.get(block) }
 
+pub spec fn Heap.free_blocks(self) -> [Size] { @free }
+
 pub spec fn Heap.is_in_pool(self, block: Int) -> Bool {
   1 <= block <= @blocks and @home(block) is none
 }

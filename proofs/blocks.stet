@@ -13,6 +13,8 @@ spec fn Core.only_recycled(self, before: Core) -> Bool {
     charged_to: @charged_to,
     memory: Memory { ..before.memory, heap: @memory.heap },
   })
+    and @charged_to.size == before.charged_to.size
+    and charged_count(@charged_to) <= charged_count(before.charged_to)
     and @add_ons.size == before.add_ons.size
     and every i, add_on in @add_ons {
       identical(add_on, AddOn { ..before.add_ons[i], blocks_held: add_on.blocks_held })
@@ -83,5 +85,19 @@ proof fn Core.committed_header_is_right(self, block: Int) {
 
   if @memory.holder_at(address) is some(holder) {
     @tasks[holder].undo.invents_nothing(0, address, @memory.words[address])
+  }
+}
+
+// No block is both free and charged to an add-on.
+proof fn free_ones_are_not_charged(charged_to: [Size?], free: [Size]) {
+  require every block in free {
+    1 <= block <= charged_to.size and charged_to[block - 1] is none and free.count_of(block) == 1
+  }
+
+  decreases free.size
+  claim charged_count(charged_to) + free.size <= charged_to.size
+
+  if free.last() is some(block) {
+    free_ones_are_not_charged(charged_to.with_item_at(block - 1, some(0)), free[..free.size - 1])
   }
 }

@@ -97,6 +97,19 @@ spec fn charges_are_right(add_ons: [AddOn], charged_to: [Size?], pool: Heap) -> 
     }
 }
 
+// Whatever add-ons allocate or leak, together they never have more than the heap less its reserve.
+spec fn leaves_the_reserve(charged_to: [Size?], settings: Settings, pool: Heap) -> Bool {
+  charged_to.size == pool.blocks
+    and pool.blocks == settings.blocks
+    and charged_count(charged_to) <= max(settings.blocks - reserve_in(settings), 0)
+}
+
+spec fn charged_count(charged_to: [Size?]) -> Int { charged_to.count(payer => payer is not none) }
+
+spec fn reserve_in(settings: Settings) -> Int {
+  if settings.reserve is some(given) { given } else { settings.blocks.floor_div(8) }
+}
+
 spec fn can_restore(tasks: [Task], memory: Memory, committed: [Int]) -> Bool {
   logs_lead_to(committed, tasks, memory)
     and every task in tasks { task.keeps_callers_work(memory.words) }
