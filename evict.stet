@@ -11,6 +11,7 @@ part kernel/calls
 part kernel/chains
 part kernel/events
 part kernel/locking
+part kernel/rules/chains
 part kernel/rules/data
 part kernel/rules/reasons
 part kernel/rules/tasks
@@ -19,6 +20,7 @@ part kernel/scheduler
 part kernel/watchdog
 part proofs/aborts
 part proofs/blocks
+part proofs/chains
 part proofs/locks
 
 import bitset { BitSet }
@@ -92,6 +94,8 @@ pub type Kernel {
   claim @core.turn_is_live()
   // Whenever run returns, no add-on is still in a task's way at the end of a lock's time limit.
   claim @core.has_no_hog() or @now == Int.max_value()
+  // Nor is any still blocking a lock's built-in holder, once it has been charged that lock's limit.
+  claim none_outstays(@core.tasks, @core.memory.areas)
 
 // All that changes as tasks run. It's apart from Kernel, whose claims have to hold whenever it's
 // passed to a function, so that a helper can do just a part of a change.

@@ -75,7 +75,7 @@ fn Core.begin(edit self, index: Size, add_on: Size, input: Int) {
 }
 
 fn Core.commit(edit self, index: Size) {
-  proved require @is_sound()
+  proved require @is_sound() and @is_ready(index)
   claim @is_sound()
 
   // An add-on that returns has its changes kept, and they're only shown once the outermost one has.
@@ -231,14 +231,14 @@ fn Core.abort(edit self, index: Size, level: Size, take reason: Reason) {
   if level == 0 { @charge_for_waits(index) }
 
   // The data has to be restored before its locks are released.
-  @roll_back(index, level)
   @stop_waiting(index)
+  @roll_back(index, level)
   @unwind(index, transaction.depth)
   @push_frame(index, routine, @routines[routine].built_in, transaction.input)
 }
 
 fn Core.roll_back(edit self, index: Size, level: Size) {
-  proved require @is_sound() and index < @tasks.size and level < @tasks[index].transactions.size
+  proved require @is_sound() and @is_ready(index) and level < @tasks[index].transactions.size
   spec was = (old @tasks)[index]
   spec undone = was.transactions[level]
   claim @is_sound() and identical(@tasks[index].transactions, was.transactions[..level])

@@ -6,11 +6,15 @@
 part of evict
 
 // A task's add-on, at this level of nesting, is using up a region's time limit by blocking its
-// holder.
-data Stall { region: u32, task: Size, level: Size, add_on: Size }
+// holder. For proofs, this has the last lock in the chain.
+data Stall { region: u32, last: ProofOnly<u32>, task: Size, level: Size, add_on: Size }
 
 // Returns the lock that this one's holder is waiting for, if it's outside any add-on.
 fn Core.next_lock(self, region: u32) -> u32? {
+  claim every next: u32 {
+    (result == next) == links(@tasks, @memory.areas, region, next)
+  }
+
   holder = @tasks[try @memory.areas[region].lock.holder]
   :waiting(wanted) = holder.state else return none
   if holder.transactions.is_empty() { wanted } else { none }
@@ -23,6 +27,13 @@ fn Core.is_chained(self, region: u32) -> Bool {
 // Notes the chains that a task makes by beginning to wait for a lock.
 fn Core.watch_chains(edit self, index: Size, wanted: u32) {
   claim identical(self, Core { ..old self, chained: @chained })
+  claim every region: u32 {
+    is_new =
+      region == wanted or (@tasks[index].transactions.is_empty() and @tasks[index].held.has(region))
+    if (old @chained).has(region) or (is_new and (old self).is_chained(region)) {
+      @chained.has(region)
+    }
+  }
 
   if @is_chained(wanted) { @chained.add(wanted) }
   if not @tasks[index].transactions.is_empty() { return }
@@ -33,7 +44,7 @@ fn Core.watch_chains(edit self, index: Size, wanted: u32) {
 
 // Returns how many of these ticks can pass before a stall reaches its time limit.
 fn Core.within_stall_limits(self, ticks: Size) -> Size {
-  claim result <= ticks
+  claim result <= ticks and every stall in @stalls { result <= @time_left_for(stall) }
 
   var allowed = ticks
   for stall in @stalls { allowed = min(allowed, @time_left_for(stall)) }
@@ -64,54 +75,101 @@ fn Core.charge_stalls(edit self, began: Int) {
 // An abort can hand its lock to another call that has no time left, so each is followed by a new
 // look.
 fn Core.abort_overdue_stalls(edit self) {
-  proved require @is_sound()
-  claim @is_sound()
+  // Each add-on's own locks have been dealt with.
+  proved require @is_sound() and @is_up_to_date()
+  claim @is_sound() and none_outstays(@tasks, @memory.areas)
 
   loop {
     invariant @is_sound()
 
-    @find_stalls()
+    @stalls = @find_stalls()
     overdue = @stalls.filter(each => @time_left_for(each) == 0)
-    stall = overdue.min_by(each => each.region) else return
+    stall = overdue.min_by(each => each.region) else return @forget_old_chains()
     @abort(stall.task, stall.level, :blocked_holder(@memory.areas[stall.region].name))
   }
 }
 
-fn Core.find_stalls(edit self) {
+// Drops the regions whose chains have gone.
+fn Core.forget_old_chains(edit self) {
   proved require @is_sound()
-  claim identical(self, Core { ..old self, chained: @chained, stalls: @stalls })
-  claim every stall in @stalls {
-    stall.task < @tasks.size and stall.level < @tasks[stall.task].transactions.size
+  claim @is_sound() and identical(self, Core { ..old self, chained: @chained })
+
+  var chained = replace(edit @chained, Set())
+  chained.retain(region => @is_chained(region))
+  @chained = chained
+}
+
+fn Core.find_stalls(self) -> List<Stall> {
+  proved require @is_sound()
+  claim every stall in result { @is_real(stall) }
+  claim every region: u32 { @lists(result, region) }
+
+  var stalls = List<Stall>(), ends = Map<u32, u32>()
+  for region in @chained {
+    invariant @are_ends(ends) and every stall in stalls { @is_real(stall) }
+    invariant every done: u32 { _rest.has(done) or @lists(stalls, done) }
+
+    next = @next_lock(region) else continue
+    proof ends_with_next(@tasks, @memory.areas, region, next)
+    if @stall_at(region, @last_lock(next, edit ends)) is some(stall) { stalls.push(stall) }
   }
 
-  var chained = replace(edit @chained, Set()), ends = Map<u32, u32>()
-  chained.retain(region => @is_chained(region))
-  @stalls = chained.filter_map(region => {
-    @stall_at(region, @last_lock(try @next_lock(region), edit ends))
-  })
-
-  @chained = chained
+  stalls
 }
 
 // Follows a chain to its end, and notes that for each lock on the way, so that none is passed
 // twice. A chain has no cycle, since the built-in script that would complete one fails instead.
 fn Core.last_lock(self, region: u32, edit ends: Map<u32, u32>) -> u32 {
+  proved require @are_ends(ends)
+  claim @are_ends(ends) and ends_at(@tasks, @memory.areas, region, result)
+
   var at = region, passed = List<u32>()
   while not ends.has(at) and @next_lock(at) is some(next) {
+    invariant every last: u32 {
+      if ends_at(@tasks, @memory.areas, at, last) {
+        ends_at(@tasks, @memory.areas, region, last)
+          and every each in passed { ends_at(@tasks, @memory.areas, each, last) }
+      }
+    }
+
+    proof ends_with_next(@tasks, @memory.areas, at, next)
     passed.push(at)
     at = next
   }
 
   last = ends.get(at) else at
-  for each in passed { ends[each] = last }
+  prove ends_at(@tasks, @memory.areas, at, last)
+  for each in passed {
+    invariant @are_ends(ends)
+
+    ends[each] = last
+  }
+
   last
 }
 
 // Returns the stall at a region whose chain ends at this lock, if an add-on answers for that, and a
 // task other than the add-on's is waiting for the region.
 fn Core.stall_at(self, region: u32, last: u32) -> Stall? {
+  proved require @is_sound() and any next: u32 { links(@tasks, @memory.areas, region, next) }
+  proved require ends_at(@tasks, @memory.areas, region, last)
+  claim if result is some(stall) { stall.region == region and @is_real(stall) }
+  claim every index: Size {
+    every level: Size {
+      if is_in_the_way(@tasks, @memory.areas, region, last, index, level) {
+        result is some(stall) and stall.task == index and stall.level == level
+      }
+    }
+  }
+
   task = try @memory.areas[last].lock.holder
   level = try @answerable(task, last)
   if not @memory.areas[region].lock.has_waiter_besides(task) { return none }
-  Stall { region, task, level, add_on: @tasks[task].transactions[level].add_on }
+  Stall {
+    region,
+    last: proof_only(last),
+    task,
+    level,
+    add_on: @tasks[task].transactions[level].add_on,
+  }
 }

@@ -30,7 +30,11 @@ pub fn Lock.has_waiter(self) -> Bool {
   not @waiters.is_empty()
 }
 
-pub fn Lock.has_waiter_besides(self, task: Size) -> Bool { @waiters.any(waiter => waiter != task) }
+pub fn Lock.has_waiter_besides(self, task: Size) -> Bool {
+  claim result == any waiter in @queue() { waiter != task }
+
+  @waiters.any(waiter => waiter != task)
+}
 
 // Takes the lock and returns true if it's free, and otherwise joins the queue.
 pub fn Lock.acquire(edit self, task: Size, now: Int) -> Bool {

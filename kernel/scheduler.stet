@@ -35,6 +35,7 @@ fn Task.complete_instruction(edit self) { @frame().position += 1 }
 fn Core.run_slice(edit self, limit: Size) -> Size {
   proved require @is_sound() and @is_up_to_date()
   claim @is_sound() and @is_up_to_date() and @turn_is_live()
+  claim none_outstays(@tasks, @memory.areas)
 
   budget = @within_stall_limits(min(min(limit, @turn_left), @next_check - @now))
   ticks = if @runner_for(@turns[0]) is some(runner) {
@@ -47,7 +48,9 @@ fn Core.run_slice(edit self, limit: Size) -> Size {
   // An add-on's own locks come first, since an abort for one of those disables it.
   @charge_stalls(began: @now - ticks)
   if @now >= @next_check { @evict_hogs() }
+  proof @stalls_are_watched()
   if not @chained.is_empty() { @abort_overdue_stalls() }
+  prove none_outstays(@tasks, @memory.areas)
   @turn_left -= ticks
   if @turn_left == 0 or @tasks[@turns[0]].state is :ended { @pass_turn() }
   ticks
