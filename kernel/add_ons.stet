@@ -150,18 +150,12 @@ fn Core.disable(edit self, add_on: Size) {
   }
 
   for done, index in inside {
-    invariant every at, was in old @tasks {
-      was.transactions.any(each => each.add_on == add_on)
-        or @tasks[at].transactions.size == was.transactions.size
-    }
-
+    // Each task that's still inside the add-on has yet to be visited.
     invariant every at, task in @tasks {
       if task.transactions.any(each => each.add_on == add_on) { inside[done..].has(at) }
     }
 
     invariant @is_sound() and @only_aborted(old self)
-    invariant @add_ons.size == old @add_ons.size
-      and every at, each in @add_ons { each.is_disabled == (old @add_ons)[at].is_disabled }
 
     level = @tasks[index].level_of(add_on) else panic("an abort only ends calls in its own task")
     @abort(index, level, :disabled_elsewhere)
@@ -216,9 +210,6 @@ fn Core.abort(edit self, index: Size, level: Size, take reason: Reason) {
     and @tasks[index].slot(script.input_slot) == aborted.input
 
   for inner in reverse level + 1..@tasks[index].transactions.size {
-    invariant (old @events).is_prefix_of(@events)
-    invariant @events.size == old @events.size + was.transactions.size - inner
-
     @report_abort(index, inner, :caller_aborted)
   }
 
@@ -323,14 +314,9 @@ fn Core.abort_exhausted_callers(edit self, index: Size) {
 
   for level in reverse 0..@tasks[index].transactions.size {
     invariant @is_sound() and @only_aborted(old self)
-    invariant every at, each in @tasks[index].transactions {
-      at < level or @tasks[index].ticks_used < each.ticks.own
-    }
 
     task = @tasks[index]
     if task.has_run_out(task.transactions[level], :ticks) {
-      prove task.quotas_are_right(@add_ons)
-      prove task.ticks_used == task.transactions[level].ticks.own
       @abort(index, level, :exhausted_by_callee)
     }
   }

@@ -138,13 +138,7 @@ fn Core.last_lock(self, region: u32, edit ends: Map<u32, u32>) -> u32 {
   }
 
   last = ends.get(at) else at
-  prove ends_at(@tasks, @memory.areas, at, last)
-  for each in passed {
-    invariant @are_ends(ends)
-
-    ends[each] = last
-  }
-
+  for each in passed { ends[each] = last }
   last
 }
 

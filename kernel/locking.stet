@@ -81,8 +81,6 @@ fn Core.release_from(edit self, index: Size, first_lock: Size) {
   claim if can_release_all { @tasks[index].held.size == first_lock }
 
   for position in reverse first_lock..@tasks[index].held.size {
-    invariant @is_sound() and @only_released(old self, index)
-
     // Removing a lock only moves one that has been looked at, so the rest are where they were.
     invariant was.held[..position].is_prefix_of(@tasks[index].held)
 

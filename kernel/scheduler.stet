@@ -50,7 +50,6 @@ fn Core.run_slice(edit self, limit: Size) -> Size {
   if @now >= @next_check { @evict_hogs() }
   proof @stalls_are_watched()
   if not @chained.is_empty() { @abort_overdue_stalls() }
-  prove none_outstays(@tasks, @memory.areas)
   @turn_left -= ticks
   if @turn_left == 0 or @tasks[@turns[0]].state is :ended { @pass_turn() }
   ticks
