@@ -36,7 +36,7 @@ demo/main.stet is a longer example. Build it with `stet build demo/main.stet -o 
 ## Calls
 | Call | What it does |
 |-|-|
-| `Kernel(Settings { turn, blocks, block_words })` | Makes a kernel. By default, a task's turn is 10 ticks, and the heap has 256 blocks of 8 words. |
+| `Kernel(Settings { turn, blocks, block_words, reserve })` | Makes a kernel. By default, a task's turn is 10 ticks, and the heap has 256 blocks of 8 words. Add-ons have to leave `reserve` blocks free for built-in scripts, by default an eighth of the heap. |
 | `add_region(name, contents, time_limit)` | Adds words of kernel data, with a lock. An add-on may keep others waiting for it for `time_limit` ticks. |
 | `add_routine(name, script)` | Adds a routine and its built-in script, which is trusted and has no limits. |
 | `install(routine, name, script, allowance)` | Puts an add-on in front of a routine. A bad script fails with its line and the mistake. |
@@ -45,23 +45,43 @@ demo/main.stet is a longer example. Build it with `stet build demo/main.stet -o 
 | `run(ticks)` | Runs the tasks in turn, for that long or until `is_idle()`, and returns what happened. |
 | `disabled_add_ons()` | Names the add-ons that are disabled. |
 | `word(region, index)`, `block_word(region, block, index)` | Reads kernel data, leaving out changes that may still be undone. |
-| `holder(region)`, `free_blocks()`, `now` | Show who has a lock, what's left of the heap, and the clock. |
+| `holder(region)`, `free_blocks()`, `now` | Show who has a lock, what's left of the heap (with the reserve), and the clock. |
 
 Each event has a time, a task, and what happened: `:finished(result)`, `:aborted(abort)`, or
 `:failed(failure)` if a built-in script faulted outside any add-on. An abort has the add-on, its
-routine, its line and a reason, and `reason.disables()` says whether the add-on was disabled.
+routine, its line and a reason, and `reason.disables()` says whether that abort disabled the add-on.
 
-| Reason | When |
-|-|-|
-| `:fault(fault)` | It, or a built-in script that it called, overflowed, divided by zero, went out of bounds, or misused a lock or a block. An empty heap is a fault too, but doesn't disable it. |
-| `:out_of_ticks` | It ran `Allowance.ticks` instructions (1000 by default) without returning. |
-| `:undo_log_full` | It tried to make more than `Allowance.changes` changes (64). |
-| `:too_many_blocks` | It tried to have more than `Allowance.blocks` blocks (8), counting those left from earlier calls. |
-| `:hogged_lock(region)` | It kept a task waiting for the region's time limit. |
-| `:caller_aborted` | An add-on that had called it was aborted. It isn't disabled. |
+| Reason | Disables | When |
+|-|-|-|
+| `:fault(fault)` | Yes | It, or a built-in script that it called, overflowed, divided by zero, went out of bounds, or misused a lock or a block. |
+| `:fault(:out_of_memory)` | No | It wanted a block, and none was free beyond the reserve. |
+| `:out_of_ticks` | Yes | It ran `Allowance.ticks` instructions (1000 by default) without returning. |
+| `:undo_log_full` | Yes | It tried to make more than `Allowance.changes` changes (64). |
+| `:too_many_blocks` | Yes | It tried to have more than `Allowance.blocks` blocks (8), counting those left from earlier calls. |
+| `:hogged_lock(region)` | Yes | It kept a task waiting for the region's time limit. |
+| `:blocked_holder(region)` | No | It did so by blocking the built-in script that holds the region, which was waiting for the add-on's lock, directly or through more such scripts. |
+| `:exhausted_caller(resource)` | Yes | An add-on that had called it ran out of `:ticks` or `:changes`, and it takes the blame (see below). |
+| `:exhausted_by_callee` | No | It had no ticks left once an add-on that it called had taken the blame. |
+| `:caller_aborted` | No | An add-on that had called it was aborted. |
+| `:disabled_elsewhere` | No | An abort in another task had just disabled it, which ends all of its calls. |
 
 Time is the kernel's own: one instruction is one tick, and the same calls always give the same
 events. A lock's limit counts other tasks' turns too, so leave room for those.
+
+## Who is blamed for a spent allowance
+An add-on's ticks and changes include those of all that it calls. When it runs out, the kernel blames
+the innermost add-on that it's in the middle of calling, and that has used more than half of its own
+allowance of the same thing in that call. If there is none, it blames the one that ran out.
+
+That's a guess, and it picks the wrong one in these cases:
+- **A sound callee is disabled** if its caller has wasted its allowance, or was given too little, and
+  happens to run out when the callee is past half of its own. The caller stays enabled. To prevent
+  that, give each add-on at least twice what it needs.
+- **A sound caller is disabled** if it runs out before a stuck callee is past half. With 501 ticks, it
+  takes the blame for a callee that spins with 1000, and that one stays enabled. The same goes for a
+  wasteful callee that has just returned, or that spreads its waste over many short calls.
+- **A sound add-on between the two is disabled** if the stuck one that it calls has a much larger
+  allowance, since the stuck one's use counts as its own.
 
 ## Scripts
 A script has one statement on each line, with spaces between its words, and `#` starts a comment.
@@ -93,9 +113,14 @@ These are proved of the kernel itself, for any scripts, any number of tasks and 
   since is back in the heap. No other task loses a lock, and no other block moves.
 - **A change that wouldn't fit in the undo log is never made.** Each change inside an add-on can be
   undone, and no add-on gets past its allowance of changes or ticks, counting those of all that it
-  calls, or past its allowance of blocks. It's only aborted for an allowance that it has used up.
+  calls, or past its allowance of blocks. It's only aborted for an allowance that it has used up,
+  or that a caller has used up when it's past half of its own.
+- **Add-ons together never have more blocks than the heap less its reserve,** counting those that they
+  leaked before they were replaced. No allocation inside an add-on leaves fewer free than the reserve,
+  and a built-in script outside any add-on gets a block whenever one is free.
 - **What goes wrong isn't kept.** When the kernel deals with an add-on's fault, spent allowance or
-  overdue lock, it reports an abort for that reason, and commits nothing.
+  overdue lock, it reports an abort for that reason, or of a callee for using up that allowance, and
+  commits nothing.
 - **A lock's time limit only causes an abort while another task is waiting** for that lock, and once
   its timer has run for the whole limit. The timer starts with the first waiter, and again for each
   new holder. A lock's queue has exactly the tasks that wait for it, and is served in order.
@@ -103,16 +128,22 @@ These are proved of the kernel itself, for any scripts, any number of tasks and 
   lock's queue waiting for its time limit, counted from no earlier than its outermost add-on's start.
   That's for one call of the add-on. It's only tested that repeated calls share one limit.
   The one exception is the last tick of the 64-bit clock. A wait within one limit of that panics.
+- **An add-on doesn't go on blocking a lock's holder once its time is used up.** Whenever `run`
+  returns, an add-on at the end of a chain of waiting built-in scripts has time left at each lock in
+  the chain that another task wants. No other add-on is aborted for a chain, and none before its time
+  there is used up. It's only tested that each tick of blocking is taken off that time.
 - **`word` and `block_word` give the committed value.** A word that may still be undone stays under
   its task's lock, and an outermost add-on that returns has all of its changes committed.
 - **An abort makes an event with the add-on's name and the reason,** disables no other add-on, and
-  starts the built-in script with the call's input. A disabled add-on is never started.
+  starts the built-in script with the call's input.
+- **A disabled add-on isn't running in any task,** and is never started. Disabling it costs no call in
+  a task that isn't inside it.
 - **The kernel is idle exactly when every task has ended.** Then no lock is held, and each block is
   in the heap or in a region.
 - **`add_region` and `install` record the limits that they're given.** An add-on that's refused
   changes nothing.
 
-The claims are on `Kernel` and `Core.abort`, in the terms that kernel/rules defines, and
+The main claims are on `Kernel` and `Core.abort`, in the terms that kernel/rules defines, and
 `stet prove --list-claims` prints them. "Committed" is a copy of the data that only the proofs keep.
 It takes a task's words when its outermost add-on returns, or when it writes outside any add-on.
 
@@ -126,8 +157,10 @@ and it's only tested that those checks pass and that `run` ends.
   that a load needs its lock, and that an enabled add-on is the one that runs.
 - That the interpreter's faults and refused changes all reach the code that aborts.
 - That limits stay as they were recorded, and that only `enable` revives a disabled add-on.
-- Which of several nested add-ons is blamed, which reasons disable one, and that an add-on which is
-  called under a built-in script's lock is charged for all of its own calls and nothing else.
+- Which of several nested add-ons is blamed, which reasons disable one, and that an add-on is charged
+  for all the time in which it's called by a lock's built-in holder or blocks it, and nothing else.
+- The order of the aborts within a tick, that an add-on gets a block while there's one beyond the
+  reserve, and that built-in scripts never wait in a cycle.
 - The rest of each event, that `run` returns them all, and what `disabled_add_ons`, `holder` and
   `free_blocks` say.
 
@@ -139,10 +172,12 @@ check the exact ticks, with up to 260 tasks and 130 locks.
 
 ## Speed
 bench/main.stet times it. On one core of a server, an instruction took 1 to 3 ns, a short task whose
-add-on commits 65 ns, and one that aborts and falls back 140 ns. Making and undoing three million
+add-on commits 65 ns, and one that aborts and falls back 150 ns. Making and undoing three million
 changes in one call took 0.12 s. A task's stack and undo log grow on demand and are then reused.
 
 Ticks don't all take the same time. A call copies its script's variables and constants, which took
 35 µs for a script with 200,000. Each check of the time limits visits every lock that has a waiter, so
-evicting 10,000 hogs of different locks took 0.4 s. `word` searches the holder's undo log, and other
-steps grow with the length of a lock's queue, a chain of waiters or a nest of add-ons.
+evicting 10,000 hogs of different locks took 0.4 s. Disabling an add-on visits every task, which
+added 0.35 s to that. While built-in scripts wait in chains, each lock in them is visited at least
+once a turn, for 8 to 40 ns each. `word` searches the holder's undo log, and other steps grow with the
+length of a lock's queue, a chain of waiters or a nest of add-ons.
