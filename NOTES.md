@@ -1,10 +1,7 @@
 # Notes
 
 ## Open questions about the spec
-- **Should time along a chain of waits count toward disabling an add-on?** Here an add-on has one
-  count at the wheel, whether it blocks the wheel's holder or is called by it. So if it uses the limit
-  up by blocking, and the holder then calls it, it's disabled as a hog. It could be aborted and left
-  enabled instead. Two separate counts would let it cost steering two limits.
+None.
 
 ## What must always hold
 1. An abort puts kernel data back exactly as it was, and loses nobody else's work.
@@ -12,21 +9,35 @@
 3. A change that wouldn't fit in the undo log is never made.
 4. A lock's time limit causes an abort only when another task is waiting.
 5. A faulty add-on can't stall steering: it's aborted on time, and the built-in routine does its job.
-   The rules below say how that depends on the limits that the caller chose.
+   The rules below say how that depends on the limits, priorities and deadlines that the caller chose.
 6. Nobody else sees a change to kernel data that may still be undone.
 7. Every abort is reported with its reason, and a disabled add-on isn't started again.
 8. Whatever add-ons allocate or leak, together they never have more than the heap less its reserve.
 9. An add-on can't outstay a lock's time limit by blocking the built-in script that holds it.
 10. A disabled add-on isn't running in any task.
+11. While a task is unfinished, no task of lower priority runs, except on a turn that's lent to it.
+12. An overdue task is never inside an add-on, and only a higher-priority task's add-on can be in its
+    way.
+13. No add-on is charged a lock's time while the lock's holder is less urgent than another unfinished
+    task.
 
 ## Other rules
-- Tasks take turns in the order in which they were started, and have no priorities. A task that's
-  waiting for a lock lends its turn to the holder. Waiters get a lock in the order in which they came.
+- Only the tasks of the highest priority that has an unfinished task get turns, in the order in which
+  they were started. A task that's waiting for a lock still counts, and lends its turn to the holder,
+  whatever the holder's priority. A lent tick comes out of the lender's turn.
+- A higher priority takes over at the next tick. The interrupted task keeps its place and the rest of
+  its turn. If it ends on a lent turn, the task after it gets a whole turn.
+- A task's urgency is the highest priority among itself and all tasks that wait for it, directly or
+  through any chain of waits. A released lock goes to the waiter that's most urgent at that moment, and
+  among equals to the one that came first. An aborted task stops waiting before its locks are released.
 - Time is the kernel's own clock, with one tick for each instruction. It stops while there are no
   tasks, and the package never reads a real clock.
 - A lock's time limit counts only the time in which somebody waits, and starts again for each new
   holder. Other tasks' turns count, so on a busy kernel, a sound add-on can be disabled before it has
   had one tick in which to let go.
+- A tick counts against a lock's limit only if, when it begins, the holder's urgency is the highest
+  priority of any unfinished task. Otherwise that lock's counts stand still, and keep what they had.
+  That includes calls under a built-in holder, and blocking along a chain.
 - If a built-in script takes a lock outside any add-on, each add-on that it then calls is bound by
   the lock's time limit. All of that add-on's calls share one limit until the lock changes hands or
   nobody is waiting. The time before and between those calls doesn't count. A sound add-on that's
@@ -37,16 +48,32 @@
   counts against the wheel's limit for the add-on that answers for the second lock, if a task other
   than that add-on's is waiting for the wheel. At the limit it's aborted, and stays enabled.
   - Its calls add up, in any task, until the wheel changes hands or nobody is waiting for it. Once
-    it has no time left, any call of it that comes to block the wheel is aborted in that same tick.
+    it has no time left, any call of it that comes to block the wheel is aborted in that same tick,
+    even while the wheel's counts stand still.
+  - An add-on has one count at each lock, whether it blocks the holder or is called by it. So if it
+    uses the limit up by blocking, and the holder then calls it, it's disabled as a hog.
   - If a nested add-on returns and its caller inherits the second lock, the caller has its own count.
   - Within a tick, aborts for an add-on's own locks come first. If several limits run out along
     chains, the region that was added first goes first.
 - Waits add up. A task can wait one time limit for each add-on in each task that's ahead of it, at
   each lock that it takes.
-- Only its allowance stops an add-on that nobody is waiting for, so a stuck add-on of steering's own
-  delays steering by all of its ticks.
-- A deadlock that has an add-on in it lasts until a time limit aborts an add-on. One among built-in
-  scripts fails the task that would have completed it.
+- Only its allowance or its task's deadline stops an add-on that nobody is waiting for. So without a
+  deadline, a stuck add-on of steering's own delays steering by all of its ticks.
+- A deadline counts every tick from the task's start. A task that's unfinished at the end of its
+  deadline's tick is overdue from then on, and with 0 from the start. It keeps its priority and runs to
+  its end. The aborts that it causes give its number, and don't disable.
+  - If it's inside add-ons, its outermost one is aborted, even one that it called in that last tick.
+    Its later calls run built-in scripts, with no event.
+  - When it waits for a lock, the add-on in its way is aborted. That's the one that answers for the
+    lock or, if the holder is a waiting built-in script outside any add-on, for the lock at the end of
+    that chain. Any add-on that comes into its way later is aborted in the tick in which it does.
+  - An add-on in a task whose own priority is higher than the overdue task's is spared. So is any
+    add-on that the spared one is waiting for.
+  - Within a tick, aborts for any other reason go first. Then the lowest-numbered overdue task that has
+    an add-on to abort does so. Both repeat until none is due, so an abort along a chain that one
+    deadline's abort brings about comes before the next deadline's.
+- A deadlock that has an add-on in it lasts until a time limit or a deadline aborts an add-on. One
+  among built-in scripts fails the task that would have completed it.
 - A built-in script that faults outside any add-on ends its task and releases its locks. Its changes
   stay, since they weren't logged.
 - The first abort that's an add-on's own doing disables it, and the caller can enable it again.

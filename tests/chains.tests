@@ -107,7 +107,7 @@ test "the add-on that's aborted is the one that has the log, whatever it calls" 
     and (event.at, abort.add_on, abort.reason) == (41, aborted, :blocked_holder("wheel"))
 }
 
-// This is the open question in NOTES.md.
+// An add-on has one count at each lock.
 test "an add-on that has used up the wheel's limit is a hog if the wheel's holder then calls it" {
   var (kernel, _, _) = kernel_with_wheel_and_log()
   kernel.start(extended(edit kernel, "map", "", hog), 0)
