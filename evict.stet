@@ -38,6 +38,9 @@ pub type Fault = machine.Fault
 
 pub type Ticks = Size where it >= 1
 
+// A task only gets turns while no task of a higher priority is unfinished.
+pub type Priority = Int where 0 <= it <= 255
+
 pub data Settings {
   // How long a task runs before the next one has its turn.
   turn: Ticks = 10,
@@ -113,9 +116,10 @@ type Core {
   // A task's place in this list is reused, with its memory, once the task has ended.
   tasks: List<Task> = [],
   spare_tasks: List<Size> = [],
-  // The first task here has the turn.
-  turns: Deque<Size> = Deque(),
-  turn_left: Size,
+  // A round for each priority, up to the highest that has been used.
+  rounds: List<Round>,
+  // The highest priority of any unfinished task, or 0 if there is none. Its round has the turn.
+  top: Priority = 0,
   // The regions whose locks may have waiters, and when to look at them next.
   watched: BitSet = BitSet(),
   next_check: Int = Int.max_value(),
@@ -138,7 +142,7 @@ pub fn Kernel.new(settings: Settings = Settings {}) -> Kernel {
     committed: proof_only(memory.words),
     memory,
     charged_to: List.filled(settings.blocks, none),
-    turn_left: settings.turn,
+    rounds: [Round { turn_left: settings.turn }],
   }
 
   Kernel { core }
@@ -215,7 +219,12 @@ pub fn Kernel.disabled_add_ons(self) -> List<Text> {
 }
 
 // Starts a task that calls a routine. It runs during later calls of run.
-pub fn Kernel.start(edit self, routine: Routine, input: Int) -> ignorable TaskId {
+pub fn Kernel.start(
+  edit self,
+  routine: Routine,
+  input: Int,
+  priority: Priority = 0,
+) -> ignorable TaskId {
   require routine.index < @core.routines.size
 
   @last_task += 1
@@ -227,7 +236,8 @@ pub fn Kernel.start(edit self, routine: Routine, input: Int) -> ignorable TaskId
   edit task = @core.tasks[index]
   task.id = @last_task
   task.state = :new(routine.index, input)
-  @core.turns.push_back(index)
+  task.priority = priority
+  @core.join_round(index)
   @last_task
 }
 
@@ -235,7 +245,7 @@ pub fn Kernel.start(edit self, routine: Routine, input: Int) -> ignorable TaskId
 // order.
 pub fn Kernel.run(edit self, ticks: Size) -> List<Event> {
   var left = ticks
-  while left > 0 and not @core.turns.is_empty() { left -= @core.run_slice(left) }
+  while left > 0 and not @core.round().turns.is_empty() { left -= @core.run_slice(left) }
   @now = @core.now
   @core.events.take()
 }
@@ -254,7 +264,7 @@ pub fn Kernel.is_idle(self) -> Bool {
       }
   }
 
-  @core.turns.is_empty()
+  @core.round().turns.is_empty()
 }
 
 // Returns a word of a region, or none if the index is out of bounds. It leaves out any change that

@@ -1,4 +1,4 @@
-// Gives the tasks turns, in the order in which they were started.
+// Gives turns to the tasks of the highest priority, in the order in which they were started.
 //
 // A task that's waiting for a lock lends its turn to the holder. So the holder gets a fair chance
 // to finish, and the waiter carries on as soon as it has.
@@ -7,8 +7,13 @@ part of evict
 // A new task has the routine that it will call, and the input for it.
 type State = new(u32, Int) | ready | waiting(u32) | ended
 
+// The tasks of one priority. The first has the turn, and keeps what's left of it while a higher
+// priority runs.
+type Round { turns: Deque<Size> = Deque(), turn_left: Size }
+
 type Task {
   id: TaskId = 0,
+  priority: Priority = 0,
   state: State = :ended,
   frames: List<Frame> = [],
   // The frames' slots, end to end.
@@ -31,14 +36,24 @@ fn Task.slot(self, slot: script.Slot) -> edit Int { @slots[@frame().base + slot]
 
 fn Task.complete_instruction(edit self) { @frame().position += 1 }
 
+fn Core.round(self) -> edit Round { @rounds[@top] }
+
+fn Core.join_round(edit self, index: Size) {
+  priority = @tasks[index].priority
+  while @rounds.size <= priority { @rounds.push(Round { turn_left: @settings.turn }) }
+  @rounds[priority].turns.push_back(index)
+  @top = max(@top, priority)
+}
+
 // Runs one task until it needs the kernel or its turn is over, and returns the ticks that passed.
 fn Core.run_slice(edit self, limit: Size) -> Size {
   proved require @is_sound() and @is_up_to_date()
   claim @is_sound() and @is_up_to_date() and @turn_is_live()
   claim none_outstays(@tasks, @memory.areas)
 
-  budget = @within_stall_limits(min(min(limit, @turn_left), @next_check - @now))
-  ticks = if @runner_for(@turns[0]) is some(runner) {
+  owner = @round().turns[0]
+  budget = @within_stall_limits(min(min(limit, @round().turn_left), @next_check - @now))
+  ticks = if @runner_for(owner) is some(runner) {
     @run_task(runner, budget)
   } else {
     @now += budget
@@ -50,8 +65,8 @@ fn Core.run_slice(edit self, limit: Size) -> Size {
   if @now >= @next_check { @evict_hogs() }
   proof @stalls_are_watched()
   if not @chained.is_empty() { @abort_overdue_stalls() }
-  @turn_left -= ticks
-  if @turn_left == 0 or @tasks[@turns[0]].state is :ended { @pass_turn() }
+  @round().turn_left -= ticks
+  if @round().turn_left == 0 or @tasks[owner].state is :ended { @pass_turn() }
   ticks
 }
 
@@ -69,21 +84,32 @@ fn Core.runner_for(self, index: Size) -> Size? {
   runner
 }
 
-// Moves on to the next task, and recycles those that have ended as they come up.
+// Moves on to the next task, or down to the next priority that has one.
 fn Core.pass_turn(edit self) {
   proved require @is_sound()
   claim @is_sound() and @turn_is_live()
 
-  if @tasks[@turns[0]].state is not :ended and @turns.pop_front() is some(index) {
-    @turns.push_back(index)
+  edit round = @rounds[@top]
+  if @tasks[round.turns[0]].state is not :ended and round.turns.pop_front() is some(index) {
+    round.turns.push_back(index)
   }
 
-  while @turns.first() is some(index) and @tasks[index].state is :ended {
+  round.turn_left = @settings.turn
+  loop {
+    @recycle_ended()
+    if @top == 0 or not @round().turns.is_empty() { return }
+    @top -= 1
+  }
+}
+
+// A task may end on a lent turn, so it's only recycled when it comes up in its own round.
+fn Core.recycle_ended(edit self) {
+  edit round = @rounds[@top]
+  while round.turns.first() is some(index) and @tasks[index].state is :ended {
     @spare_tasks.push(index)
-    @turns.pop_front()
+    round.turns.pop_front()
+    round.turn_left = @settings.turn
   }
-
-  @turn_left = @settings.turn
 }
 
 fn Core.run_task(edit self, index: Size, budget: Size) -> Size {

@@ -1,4 +1,4 @@
-import evict { Event, Kernel, Settings }
+import evict { Event, Kernel, Priority, Settings }
 import random
 
 import ./model { AddOn, Model, Routine }
@@ -22,8 +22,14 @@ fn any_script(
   }
 }
 
+// It tends to rise with the number of unfinished tasks, so that holders are often interrupted.
+fn any_priority(edit rng: random.Rng, unfinished: Size) -> Priority {
+  if rng.chance(0.05) { 255 } else { unfinished / 2 + rng.below(2) }
+}
+
 // Makes the same random calls of the kernel and the model, and compares all that a user can see.
-fn compare(seed: Int, is_tangled: Bool) -> List<Event> {
+// In a hurried run, tasks have priorities.
+fn compare(seed: Int, is_tangled: Bool, is_hurried: Bool = false) -> List<Event> {
   var rng = random.new(seed)
   turn = 1 + rng.below(6)
   blocks: Size = 1 + rng.below(6)
@@ -58,10 +64,11 @@ fn compare(seed: Int, is_tangled: Bool) -> List<Event> {
         kernel.uninstall(handles[i])
         plain.routines[i].add_on = none
       }
-      else => if plain.turns.size < 5 {
+      else => if plain.turns.size < (if is_hurried { 7 } else { 5 }) {
         input = rng.below(4)
-        kernel.start(handles[i], input)
-        plain.start(i, input)
+        priority = if is_hurried { any_priority(edit rng, plain.turns.size) } else { 0 }
+        kernel.start(handles[i], input, priority)
+        plain.start(i, input, priority)
       }
     }
 
@@ -91,6 +98,10 @@ test "the kernel agrees with a plain one that has no undo log" (seed: u32) {
 
 test "they agree on scripts that nest deeply and wait in chains" (seed: u32) {
   _ = compare(seed, is_tangled: true)
+}
+
+test "they agree on tasks with priorities" (seed: u32, is_tangled: Bool) {
+  _ = compare(seed, is_tangled, is_hurried: true)
 }
 
 test "those comparisons reach every kind of abort" {

@@ -37,3 +37,17 @@ pub fn kernel_with_wheel_and_log(settings: Settings = Settings {}) -> (Kernel, R
   log = kernel.add_region("log", [0], time_limit: 5000)
   (kernel, wheel, log)
 }
+
+// A script that begins with these statements, and takes this many ticks if it never waits.
+pub fn padded(start: Str, length: Size) -> Text {
+  used = if start.is_empty() { 0 } else { start.count("; ") + 1 }
+  "{start}; {"x = 0; ".repeat(length - used - 1)}return 0"
+}
+
+// Runs every task to its end, and returns the number and the tick of each, in the order of their
+// ends.
+pub fn endings(edit kernel: Kernel) -> List<(Int, Int)> {
+  events = kernel.run(100_000)
+  if events.any(event => event.what is not :finished(_)) { panic("a task was stopped") }
+  events.map(event => (Int(event.task), event.at))
+}

@@ -1,7 +1,9 @@
 // A slow, plain kernel to compare the real one with. It shares none of its code, and has no undo
 // log: an add-on's changes are drafts that its call keeps to itself, and an abort just drops the
 // call.
-import evict { Abort, Allowance, Event, Failure, Fault, Outcome, Reason, Resource, TaskId }
+import evict {
+  Abort, Allowance, Event, Failure, Fault, Outcome, Priority, Reason, Resource, TaskId,
+}
 
 import ./scripts { Place, Statement, Value, block_words, line_of, region_words, regions }
 
@@ -30,7 +32,12 @@ data Call {
   drafts: List<Draft> = [],
 }
 
-data Task { first_call: (Size, Int)?, calls: List<Call> = [] }
+data Task {
+  first_call: (Size, Int)?,
+  priority: Priority,
+  turn_used: Size = 0,
+  calls: List<Call> = [],
+}
 
 pub type Model {
   turn: Size,
@@ -42,8 +49,8 @@ pub type Model {
   charged_to: Map<Int, Size> = Map(),
   cells: Map<Cell, Int> = Map(),
   tasks: List<Task> = [],
+  // The unfinished tasks. The first of the highest priority has the turn.
   pub readonly turns: List<Size> = [],
-  turn_used: Size = 0,
   queues: List<List<Size>> = [[], [], []],
   // Each tick for which a lock's holder has kept somebody waiting, with its outermost add-on then,
   // or the add-on that was blocking it.
@@ -61,13 +68,14 @@ pub fn Model.new(turn: Size, time_limits: [Size], blocks: Size, reserve: Size) -
   }
 }
 
-pub fn Model.start(edit self, routine: Size, input: Int) {
+pub fn Model.start(edit self, routine: Size, input: Int, priority: Priority) {
   @turns.push(@tasks.size)
-  @tasks.push(Task { first_call: (routine, input) })
+  @tasks.push(Task { first_call: (routine, input), priority })
 }
 
 pub fn Model.tick(edit self) {
-  owner = @turns.first() else return
+  top = @turns.map(task => @tasks[task].priority).max() else return
+  owner = @turns.first_where(task => @tasks[task].priority == top) else panic("some task has it")
   runner = @end_of_chain(owner)
   if runner is some(task) and @tasks[task].first_call.take() is some((routine, input)) {
     @call(task, routine, input)
@@ -90,12 +98,11 @@ pub fn Model.tick(edit self) {
   for region in 0..regions { @enforce_time_limit(region) }
   while @enforce_along_a_chain() {}
 
-  @turn_used += 1
-  if not @turns.has(owner) {
-    @turn_used = 0
-  } else if @turn_used == @turn {
-    @turn_used = 0
-    @turns.rotate_left(1)
+  @tasks[owner].turn_used += 1
+  if @turns.has(owner) and @tasks[owner].turn_used == @turn {
+    @tasks[owner].turn_used = 0
+    @turns.retain(task => task != owner)
+    @turns.push(owner)
   }
 }
 

@@ -1,0 +1,70 @@
+import evict { Kernel }
+
+import ./helpers { endings, extended, finish, kernel_with_wheel_and_log, padded, routine }
+
+const steer = "lock wheel; return 7"
+const spin = "spin:; goto spin"
+const hog = "lock wheel; store wheel 0 45; {spin}"
+const too_long = "it kept a task waiting too long for wheel"
+
+fn start(edit kernel: Kernel, name: Str, script: Str, priority: evict.Priority = 0) {
+  kernel.start(routine(edit kernel, name, script), 0, priority)
+}
+
+test "a higher priority takes over at once, and the interrupted task keeps the rest of its turn" {
+  var (kernel, _, _) = kernel_with_wheel_and_log()
+  start(edit kernel, "first", padded("", 15))
+  start(edit kernel, "second", padded("", 10))
+  _ = kernel.run(4)
+  start(edit kernel, "steer", steer, priority: each(1, 255))
+  expect endings(edit kernel) == [(3, 6), (2, 22), (1, 27)]
+}
+
+test "steering with a priority only waits for the wheel's limit, beside 200 stuck add-ons" {
+  (priority, aborted, finished) = each((1, 26, 27), (0, 2031, 4031))
+  var (kernel, _, _) = kernel_with_wheel_and_log()
+  kernel.start(extended(edit kernel, "hog", "return 0", hog), 0)
+  stuck = extended(edit kernel, "stuck", "return 0", spin)
+  for _ in 0..200 { kernel.start(stuck, 0) }
+  _ = kernel.run(5)
+  start(edit kernel, "steer", steer, priority)
+  events = kernel.run(5000).map(event => "{event}")
+  expect events[0] == "tick {aborted}: task 1 aborted and disabled hog+ in hog, line 4: {too_long}"
+  expect events.has("tick {finished}: task 202 finished with 7")
+}
+
+test "a lent tick comes out of the lender's turn, and the holder keeps what's left of its own" {
+  var (kernel, _, _) = kernel_with_wheel_and_log()
+  start(edit kernel, "holder", padded("lock wheel; {"x = 0; ".repeat(13)}unlock wheel", 22))
+  start(edit kernel, "mapper", padded("", 5))
+  _ = kernel.run(4)
+  start(edit kernel, "steer", steer, priority: 1)
+  start(edit kernel, "peer", padded("", 3), priority: 1)
+
+  // Steering's first turn is one tick of its own and nine of the holder's.
+  expect endings(edit kernel) == [(4, 17), (3, 20), (2, 31), (1, 32)]
+}
+
+test "if an interrupted task ends on a lent turn, the next one gets a whole turn" {
+  var (kernel, _, _) = kernel_with_wheel_and_log()
+  start(edit kernel, "holder", padded("lock wheel", 6))
+  start(edit kernel, "second", padded("", 10))
+  start(edit kernel, "third", padded("", 1))
+  _ = kernel.run(4)
+  start(edit kernel, "steer", steer, priority: 1)
+  expect endings(edit kernel) == [(1, 7), (4, 8), (2, 18), (3, 19)]
+}
+
+test "disabling an add-on aborts its calls at every priority" {
+  var (kernel, _, _) = kernel_with_wheel_and_log()
+  divide = extended(edit kernel, "divide", "return 0", "x = 1 / input; {spin}")
+  for priority in 0..3 {
+    kernel.start(divide, 2 - priority, priority)
+    if priority < 2 { _ = kernel.run(2) }
+  }
+
+  expect finish(edit kernel)[1..3] == [
+    "tick 5: task 1 aborted divide+ in divide, line 3: it was disabled in another task",
+    "tick 5: task 2 aborted divide+ in divide, line 3: it was disabled in another task",
+  ]
+}
