@@ -17,6 +17,7 @@ part kernel/rules/reasons
 part kernel/rules/tasks
 part kernel/rules/time
 part kernel/scheduler
+part kernel/urgency
 part kernel/watchdog
 part proofs/aborts
 part proofs/blocks

@@ -1,10 +1,10 @@
-// A lock that's handed to its waiters in the order in which they came. Tasks and add-ons are named
-// by their places in the kernel's lists.
+// A lock that keeps its waiters in the order in which they came. Tasks and add-ons are named by
+// their places in the kernel's lists.
 
 pub type Lock {
   pub readonly time_limit: Size,
   pub readonly holder: Size? = none,
-  waiters: Deque<Size> = Deque(),
+  pub readonly waiters: Deque<Size> = Deque(),
   // When this holder began to keep somebody waiting. It means nothing while there's no waiter.
   pub readonly contended_since: Int = 0,
   // The holder may call an add-on, or be blocked by it, many times, and all of that shares one time
@@ -59,15 +59,19 @@ pub fn Lock.acquire(edit self, task: Size, now: Int) -> Bool {
   false
 }
 
-// Hands the lock to the task that has waited longest, if there is one, and returns that task.
-pub fn Lock.release(edit self, now: Int) -> Size? {
-  claim result == @holder and @holder == (old self).queue().first()
-  claim (old self).queue() == if result is some(next) { [next] + @queue() } else { @queue() }
+// Hands the lock to the task at this place in its queue, if it has a waiter, and returns that task.
+pub fn Lock.release(edit self, place: Size, now: Int) -> Size? {
+  claim result == @holder and @holder == (old self).queue().get(place)
+  claim if result is none {
+    @queue().size == 0
+  } else {
+    @queue() == (old self).queue().without(place)
+  }
 
   // The new holder isn't charged for the last one's time.
   claim @contended_since == now and every add_on: Size { @time_left(add_on) == @time_limit }
 
-  @holder = @waiters.pop_front()
+  @holder = if @has_waiter() { @waiters.remove(place) } else { none }
   @start_timer(now)
   @holder
 }

@@ -89,7 +89,7 @@ fn Core.release_from(edit self, index: Size, first_lock: Size) {
   }
 }
 
-// Releases the lock at this position of a task's record, and hands it to the next in its queue.
+// Releases the lock at this position of a task's record, and hands it to its most urgent waiter.
 fn Core.release(edit self, index: Size, position: Size) {
   proved require @is_sound() and @is_ready(index) and position < @tasks[index].held.size
   proved require every frame in @tasks[index].frames { frame.first_lock <= position }
@@ -101,7 +101,11 @@ fn Core.release(edit self, index: Size, position: Size) {
   claim was.held[..position].is_prefix_of(@tasks[index].held)
 
   region = @tasks[index].held.swap_remove(position)
-  if @memory.areas[region].lock.release(@now) is some(next) { @tasks[next].receive_lock(region) }
+  place = @most_urgent(@memory.areas[region].lock)
+  if @memory.areas[region].lock.release(place, @now) is some(next) {
+    @tasks[next].receive_lock(region)
+  }
+
   prove locks_are_right(@tasks, @memory.areas)
   prove calls_are_right(@tasks, @add_ons)
   prove logs_are_right(@tasks, @memory)

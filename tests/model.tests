@@ -179,6 +179,11 @@ fn Model.end_of_chain(self, task: Size) -> Size? {
   @chain(task).first_where(each => @blocker(each) is none)
 }
 
+fn Model.urgency(self, task: Size) -> Priority {
+  behind = @turns.filter(other => @chain(other).has(task))
+  behind.map(other => @tasks[other].priority).max() else panic("its own chain has it")
+}
+
 fn Model.value(self, task: Size, value: Value) -> Int {
   match value {
     :variable(variable) => @top(task).variables[variable]
@@ -338,7 +343,9 @@ fn Model.lock(edit self, task: Size, region: Size) fails Reason {
 fn Model.hand_over(edit self, region: Size) {
   @waited[region].clear()
   if @queues[region].is_empty() { return }
-  next = @queues[region].remove(0)
+  highest = @queues[region].map(waiter => @urgency(waiter)).max()
+  next = @queues[region].first_where(waiter => @urgency(waiter) == highest) else panic("one has it")
+  @queues[region].retain(waiter => waiter != next)
   @top(next).locks.push(region)
   @top(next).position += 1
 }

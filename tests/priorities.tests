@@ -1,4 +1,4 @@
-import evict { Kernel }
+import evict { Kernel, Settings }
 
 import ./helpers { endings, extended, finish, kernel_with_wheel_and_log, padded, routine }
 
@@ -67,4 +67,40 @@ test "disabling an add-on aborts its calls at every priority" {
     "tick 5: task 1 aborted divide+ in divide, line 3: it was disabled in another task",
     "tick 5: task 2 aborted divide+ in divide, line 3: it was disabled in another task",
   ]
+}
+
+test "a lock goes to the most urgent waiter, counting the tasks that wait for that one" {
+  var (kernel, _, _) = kernel_with_wheel_and_log()
+  start(edit kernel, "holder", padded("lock wheel", 40))
+  start(edit kernel, "steer", steer)
+  start(edit kernel, "record", "lock log; lock wheel; return 3")
+  _ = kernel.run(25)
+  start(edit kernel, "hurry", steer, priority: 1)
+  _ = kernel.run(1)
+  start(edit kernel, "read", "lock log; return 5", priority: 2)
+  expect endings(edit kernel) == [(1, 45), (3, 46), (5, 47), (4, 48), (2, 49)]
+}
+
+test "among equally urgent waiters, a lock goes to the one that came first" {
+  var (kernel, wheel, _) = kernel_with_wheel_and_log()
+  start(edit kernel, "holder", padded("lock wheel", 40))
+  start(edit kernel, "record", "lock log; lock wheel; return 3")
+  _ = kernel.run(12)
+  start(edit kernel, "steer", steer, priority: 1)
+  start(edit kernel, "read", "lock log; return 5", priority: 1)
+  expect kernel.run(32).size == 1 and kernel.holder(wheel) == 2
+}
+
+test "an aborted task stops lending its priority before its locks are released" {
+  var (kernel, wheel, _) = kernel_with_wheel_and_log(Settings { turn: 1 })
+  start(edit kernel, "holder", padded("lock wheel", 20))
+  start(edit kernel, "steer", steer)
+  _ = kernel.run(2)
+
+  // Task 4 gets the wheel first, and deadlocks with task 3, which has the log.
+  start(edit kernel, "record", "lock log; lock wheel")
+  _ = kernel.run(6)
+  kernel.start(extended(edit kernel, "map", "", "lock wheel; lock log"), 0, priority: 1)
+  while kernel.disabled_add_ons().is_empty() { _ = kernel.run(1) }
+  expect kernel.holder(wheel) == 2
 }
