@@ -124,6 +124,9 @@ type Core {
   // The regions whose locks may have waiters, and when to look at them next.
   watched: BitSet = BitSet(),
   next_check: Int = Int.max_value(),
+  // Whether a task may have become, or stopped being, as urgent as the top priority since the locks
+  // were last paused and resumed.
+  has_urgency_changed: Bool = false,
   // For proofs, the first region that evict_hogs has yet to look at, while it's running.
   unchecked_from: ProofOnly<Int?> = proof_only(none),
   // The regions whose locks may have waiters and a holder that's waiting outside any add-on, and

@@ -44,10 +44,17 @@ fn Core.watch_chains(edit self, index: Size, wanted: u32) {
 
 // Returns how many of these ticks can pass before a stall reaches its time limit.
 fn Core.within_stall_limits(self, ticks: Size) -> Size {
-  claim result <= ticks and every stall in @stalls { result <= @time_left_for(stall) }
+  claim result <= ticks and every stall in @stalls {
+    @memory.areas[stall.region].lock.is_paused or result <= @time_left_for(stall)
+  }
 
   var allowed = ticks
-  for stall in @stalls { allowed = min(allowed, @time_left_for(stall)) }
+  for stall in @stalls {
+    if not @memory.areas[stall.region].lock.is_paused {
+      allowed = min(allowed, @time_left_for(stall))
+    }
+  }
+
   allowed
 }
 

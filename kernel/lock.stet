@@ -12,10 +12,16 @@ pub type Lock {
   unspent: Map<Size, Size> = Map(),
   // The time before this has been charged to add-ons, as far as it was theirs.
   pub readonly charged_until: Int = 0,
+  // Whether its counts are standing still. Then charged_until is when they stopped.
+  pub readonly is_paused: Bool = false,
+  // For proofs, how long they stood still between contended_since and charged_until.
+  pub readonly stood_still: ProofOnly<Int> = proof_only(0),
 }
-  // No add-on is charged for more than this holder has kept somebody waiting.
-  claim @contended_since <= @charged_until
-  claim every _, left in @unspent { 0 <= @time_limit - left <= @charged_until - @contended_since }
+  // No add-on is charged for more than this holder has kept somebody waiting, less the pauses.
+  claim 0 <= @stood_still <= @charged_until - @contended_since
+  claim every _, left in @unspent {
+    0 <= @time_limit - left <= @charged_until - @contended_since - @stood_still
+  }
 
 pub fn Lock.new(time_limit: Size) -> Lock { Lock { time_limit } }
 
@@ -91,10 +97,18 @@ pub fn Lock.stop_waiting(edit self, task: Size) {
 
 // Returns the time by which an add-on that began at this time has to be out of the way.
 pub fn Lock.deadline(self, add_on: Size, began: Int) -> Int? {
-  claim (result is not none) == (@queue().size > 0)
+  claim (result is not none) == (@queue().size > 0 and not @is_on_hold(add_on))
   claim if result is some(time) { time == max(@charged_until, began) + @time_left(add_on) }
 
-  if @has_waiter() { max(@charged_until, began) + @time_left(add_on) } else { none }
+  if not @has_waiter() or @is_on_hold(add_on) { return none }
+  max(@charged_until, began) + @time_left(add_on)
+}
+
+// Whether an add-on has time left, and isn't using it up.
+pub fn Lock.is_on_hold(self, add_on: Size) -> Bool {
+  claim result == (@is_paused and @time_left(add_on) > 0)
+
+  @is_paused and @time_left(add_on) > 0
 }
 
 pub fn Lock.time_left(self, add_on: Size) -> Size { @unspent.get(add_on) else @time_limit }
@@ -103,15 +117,32 @@ pub fn Lock.time_left(self, add_on: Size) -> Size { @unspent.get(add_on) else @t
 pub fn Lock.charge(edit self, add_on: Size, began: Int, now: Int) {
   proved require max(@charged_until, began) <= now
   claim @only_charged(old self)
-  claim if @has_waiter() {
+  claim if @has_waiter() and not @is_paused {
     @charged_until == now
       and now + @time_left(add_on) == max(old @charged_until, began) + (old self).time_left(add_on)
   } else {
     identical(self, old self)
   }
 
+  if @is_paused { return }
   deadline = @deadline(add_on, began) else return
   @unspent[add_on] = deadline - now
+  @charged_until = now
+}
+
+// Stops its counts. An add-on that's running under the lock has to be charged first.
+pub fn Lock.pause(edit self, now: Int) {
+  proved require not @is_paused and @charged_until <= now
+
+  @is_paused = true
+  @charged_until = now
+}
+
+pub fn Lock.resume(edit self, now: Int) {
+  proved require @is_paused and 0 <= @contended_since and @charged_until <= now
+
+  @is_paused = false
+  @stood_still = proof_only(@stood_still + (now - @charged_until))
   @charged_until = now
 }
 
@@ -120,10 +151,14 @@ pub spec fn Lock.only_charged(self, before: Lock) -> Bool {
     and @holder == before.holder
     and identical(@waiters, before.waiters)
     and @contended_since == before.contended_since
+    and @is_paused == before.is_paused
+    and @stood_still == before.stood_still
 }
 
 fn Lock.start_timer(edit self, now: Int) {
   @contended_since = now
   @charged_until = now
+  @is_paused = false
+  @stood_still = proof_only(0)
   @unspent.clear()
 }

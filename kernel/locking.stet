@@ -24,6 +24,7 @@ fn Core.lock(edit self, index: Size, region: u32) {
     prove @timers_are_right()
   } else {
     @tasks[index].state = :waiting(region)
+    @note_waiters_changed(region)
     @watch(region)
     @watch_chains(index, region)
     prove @timers_are_right()
@@ -102,8 +103,10 @@ fn Core.release(edit self, index: Size, position: Size) {
 
   region = @tasks[index].held.swap_remove(position)
   place = @most_urgent(@memory.areas[region].lock)
+  if @memory.areas[region].lock.has_waiter() { @note_waiters_changed(region) }
   if @memory.areas[region].lock.release(place, @now) is some(next) {
     @tasks[next].receive_lock(region)
+    @note_waiters_changed(region)
   }
 
   prove locks_are_right(@tasks, @memory.areas)
@@ -124,4 +127,5 @@ fn Core.stop_waiting(edit self, index: Size) {
   :waiting(region) = @tasks[index].state else return
   @memory.areas[region].lock.stop_waiting(index)
   @tasks[index].state = :ready
+  @note_waiters_changed(region)
 }

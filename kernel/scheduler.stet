@@ -42,7 +42,12 @@ fn Core.join_round(edit self, index: Size) {
   priority = @tasks[index].priority
   while @rounds.size <= priority { @rounds.push(Round { turn_left: @settings.turn }) }
   @rounds[priority].turns.push_back(index)
-  @top = max(@top, priority)
+  if priority > @top { @set_top(priority) }
+}
+
+fn Core.set_top(edit self, priority: Priority) {
+  @top = priority
+  @has_urgency_changed = true
 }
 
 // Runs one task until it needs the kernel or its turn is over, and returns the ticks that passed.
@@ -51,6 +56,7 @@ fn Core.run_slice(edit self, limit: Size) -> Size {
   claim @is_sound() and @is_up_to_date() and @turn_is_live()
   claim none_outstays(@tasks, @memory.areas)
 
+  if @has_urgency_changed { @update_pauses() }
   owner = @round().turns[0]
   budget = @within_stall_limits(min(min(limit, @round().turn_left), @next_check - @now))
   ticks = if @runner_for(owner) is some(runner) {
@@ -98,7 +104,7 @@ fn Core.pass_turn(edit self) {
   loop {
     @recycle_ended()
     if @top == 0 or not @round().turns.is_empty() { return }
-    @top -= 1
+    @set_top(@top - 1)
   }
 }
 

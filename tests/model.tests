@@ -52,8 +52,8 @@ pub type Model {
   // The unfinished tasks. The first of the highest priority has the turn.
   pub readonly turns: List<Size> = [],
   queues: List<List<Size>> = [[], [], []],
-  // Each tick for which a lock's holder has kept somebody waiting, with its outermost add-on then,
-  // or the add-on that was blocking it.
+  // Each tick for which a lock's holder has kept somebody waiting and been the most urgent, with
+  // its outermost add-on then, or the add-on that was blocking it.
   waited: List<List<Size?>> = [[], [], []],
   pub readonly now: Int = 0,
   pub events: List<Event> = [],
@@ -83,7 +83,7 @@ pub fn Model.tick(edit self) {
 
   @now += 1
   for region in 0..regions {
-    if not @queues[region].is_empty() and @holder(region) is some(task) {
+    if not @queues[region].is_empty() and @holder(region) is some(task) and @urgency(task) == top {
       blocking = @blocking_call(region).map(((other, depth)) => @tasks[other].calls[depth].add_on)
       @waited[region].push(blocking else @outermost_add_on(task))
     }

@@ -104,3 +104,57 @@ test "an aborted task stops lending its priority before its locks are released" 
   while kernel.disabled_add_ons().is_empty() { _ = kernel.run(1) }
   expect kernel.holder(wheel) == 2
 }
+
+fn interrupt_steering(edit kernel: Kernel, add_on: Str) {
+  kernel.start(extended(edit kernel, "map", "return 0", add_on), 0)
+  start(edit kernel, "steer", steer)
+  _ = kernel.run(12)
+  start(edit kernel, "busy", padded("", 500), priority: 1)
+}
+
+test "a sound add-on isn't evicted because a higher priority was busy" {
+  var (kernel, _, _) = kernel_with_wheel_and_log()
+  interrupt_steering(edit kernel, padded("lock wheel", 24))
+  expect endings(edit kernel) == [(3, 512), (1, 525), (2, 526)]
+}
+
+test "a hog's count stands still meanwhile, and keeps what it had" {
+  var (kernel, _, _) = kernel_with_wheel_and_log()
+  interrupt_steering(edit kernel, hog)
+  expect finish(edit kernel)[1]
+    == "tick 531: task 1 aborted and disabled map+ in map, line 4: {too_long}"
+}
+
+test "the count goes on as soon as a task of the highest priority waits for the holder" {
+  var (kernel, _, _) = kernel_with_wheel_and_log()
+  interrupt_steering(edit kernel, "lock log; {hog}")
+  _ = kernel.run(100)
+
+  // This one waits from tick 113, though not for the wheel.
+  start(edit kernel, "read", "lock log", priority: 2)
+  expect finish(edit kernel)[0]
+    == "tick 132: task 1 aborted and disabled map+ in map, line 5: {too_long}"
+}
+
+test "the count stands still for a call under a built-in holder" {
+  var (kernel, _, _) = kernel_with_wheel_and_log()
+  _ = extended(edit kernel, "map", "return 0", spin)
+  start(edit kernel, "holder", "lock wheel; x = call map 0")
+  start(edit kernel, "steer", steer)
+  _ = kernel.run(12)
+  start(edit kernel, "busy", padded("", 500), priority: 1)
+  expect finish(edit kernel)[1]
+    == "tick 531: task 1 aborted and disabled map+ in map, line 2: {too_long}"
+}
+
+test "along a chain, it's the urgency of the wheel's holder that counts, and not the add-on's" {
+  var (kernel, _, _) = kernel_with_wheel_and_log()
+  kernel.start(extended(edit kernel, "map", "return 0", "lock log; {padded("", 100)}"), 0)
+  start(edit kernel, "record", "lock wheel; lock log")
+  start(edit kernel, "steer", steer)
+
+  // The wheel's count has run from tick 21. The add-on is then urgent, and takes 69 more ticks.
+  _ = kernel.run(35)
+  start(edit kernel, "read", "lock log", priority: 1)
+  expect endings(edit kernel).map(ending => ending.0) == [1, 4, 2, 3]
+}
