@@ -9,6 +9,7 @@ part kernel/add_ons
 part kernel/blocks
 part kernel/calls
 part kernel/chains
+part kernel/deadlines
 part kernel/events
 part kernel/locking
 part kernel/rules/chains
@@ -25,6 +26,7 @@ part proofs/chains
 part proofs/locks
 
 import bitset { BitSet }
+import sorted { SortedMap }
 
 import ./kernel/heap { Heap }
 import ./kernel/lock { Lock }
@@ -41,6 +43,9 @@ pub type Ticks = Size where it >= 1
 
 // A task only gets turns while no task of a higher priority is unfinished.
 pub type Priority = Int where 0 <= it <= 255
+
+// The ticks, from a task's start, after which add-ons may no longer delay it.
+pub type Deadline = Int where it >= 0
 
 pub data Settings {
   // How long a task runs before the next one has its turn.
@@ -133,6 +138,8 @@ type Core {
   // the stalls that there were among them after the last slice.
   chained: Set<u32> = Set(),
   stalls: List<Stall> = [],
+  // The tasks that have yet to be overdue, by when they're due, then their numbers and places.
+  deadlines: SortedMap<(Int, Int, Size), ()> = SortedMap(),
   events: List<Event> = [],
   now: Int = 0,
 }
@@ -228,6 +235,7 @@ pub fn Kernel.start(
   routine: Routine,
   input: Int,
   priority: Priority = 0,
+  deadline: Deadline? = none,
 ) -> ignorable TaskId {
   require routine.index < @core.routines.size
 
@@ -241,6 +249,7 @@ pub fn Kernel.start(
   task.id = @last_task
   task.state = :new(routine.index, input)
   task.priority = priority
+  @core.set_deadline(index, deadline)
   @core.join_round(index)
   @last_task
 }

@@ -40,12 +40,13 @@ type Transaction {
 }
 
 // Returns the add-on that should handle a task's call, if any should. An add-on that calls its own
-// routine gets the built-in script, which also keeps add-ons from recursing.
+// routine gets the built-in script, which also keeps add-ons from recursing. So does any call
+// of an overdue task.
 fn Core.add_on_for(self, index: Size, routine: u32) -> Size? {
   add_on = try @routines[routine].add_on
   task = @tasks[index]
   is_running = task.transactions.any(outer => task.frames[outer.depth].routine == routine)
-  if is_running or @add_ons[add_on].is_disabled { none } else { add_on }
+  if is_running or task.is_overdue or @add_ons[add_on].is_disabled { none } else { add_on }
 }
 
 fn Core.begin(edit self, index: Size, add_on: Size, input: Int) {

@@ -26,6 +26,7 @@ pub type Reason =
   | disabled_elsewhere
   | exhausted_caller(Resource)
   | exhausted_by_callee
+  | overdue_task(TaskId)
 
 // What an add-on's callees share with it.
 pub type Resource = ticks | changes
@@ -37,6 +38,7 @@ pub fn Reason.disables(self) -> Bool {
     :out_of_ticks | :undo_log_full | :too_many_blocks | :hogged_lock(_) | :exhausted_caller(_) =>
       true
     :blocked_holder(_) | :caller_aborted | :disabled_elsewhere | :exhausted_by_callee => false
+    :overdue_task(_) => false
   }
 }
 
@@ -53,6 +55,7 @@ Reason is Shown {
       :disabled_elsewhere => "it was disabled in another task"
       :exhausted_caller(resource) => "it used up its caller's {resource.name}"
       :exhausted_by_callee => "an add-on that it called left it no ticks"
+      :overdue_task(task) => "task {Int(task)} was overdue"
     }
   }
 }

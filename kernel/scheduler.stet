@@ -14,6 +14,9 @@ type Round { turns: Deque<Size> = Deque(), turn_left: Size }
 type Task {
   id: TaskId = 0,
   priority: Priority = 0,
+  // The last tick of its deadline, and whether that tick is over.
+  due: Int? = none,
+  is_overdue: Bool = false,
   state: State = :ended,
   frames: List<Frame> = [],
   // The frames' slots, end to end.
@@ -58,7 +61,8 @@ fn Core.run_slice(edit self, limit: Size) -> Size {
 
   if @has_urgency_changed { @update_pauses() }
   owner = @round().turns[0]
-  budget = @within_stall_limits(min(min(limit, @round().turn_left), @next_check - @now))
+  until = min(@next_check, @next_deadline())
+  budget = @within_stall_limits(min(min(limit, @round().turn_left), until - @now))
   ticks = if @runner_for(owner) is some(runner) {
     @run_task(runner, budget)
   } else {
@@ -71,6 +75,7 @@ fn Core.run_slice(edit self, limit: Size) -> Size {
   if @now >= @next_check { @evict_hogs() }
   proof @stalls_are_watched()
   if not @chained.is_empty() { @abort_overdue_stalls() }
+  if not @deadlines.is_empty() { @enforce_deadlines() }
   @round().turn_left -= ticks
   if @round().turn_left == 0 or @tasks[owner].state is :ended { @pass_turn() }
   ticks
@@ -112,6 +117,7 @@ fn Core.pass_turn(edit self) {
 fn Core.recycle_ended(edit self) {
   edit round = @rounds[@top]
   while round.turns.first() is some(index) and @tasks[index].state is :ended {
+    if @tasks[index].deadline_key(index) is some(key) { _ = @deadlines.remove(key) }
     @spare_tasks.push(index)
     round.turns.pop_front()
     round.turn_left = @settings.turn

@@ -28,7 +28,7 @@ fn any_priority(edit rng: random.Rng, unfinished: Size) -> Priority {
 }
 
 // Makes the same random calls of the kernel and the model, and compares all that a user can see.
-// In a hurried run, tasks have priorities.
+// In a hurried run, tasks have priorities and deadlines.
 fn compare(seed: Int, is_tangled: Bool, is_hurried: Bool = false) -> List<Event> {
   var rng = random.new(seed)
   turn = 1 + rng.below(6)
@@ -67,8 +67,9 @@ fn compare(seed: Int, is_tangled: Bool, is_hurried: Bool = false) -> List<Event>
       else => if plain.turns.size < (if is_hurried { 7 } else { 5 }) {
         input = rng.below(4)
         priority = if is_hurried { any_priority(edit rng, plain.turns.size) } else { 0 }
-        kernel.start(handles[i], input, priority)
-        plain.start(i, input, priority)
+        deadline = if is_hurried and rng.chance(0.4) { some(rng.below(30)) } else { none }
+        kernel.start(handles[i], input, priority, deadline)
+        plain.start(i, input, priority, deadline)
       }
     }
 
@@ -100,7 +101,7 @@ test "they agree on scripts that nest deeply and wait in chains" (seed: u32) {
   _ = compare(seed, is_tangled: true)
 }
 
-test "they agree on tasks with priorities" (seed: u32, is_tangled: Bool) {
+test "they agree on tasks with priorities and deadlines" (seed: u32, is_tangled: Bool) {
   _ = compare(seed, is_tangled, is_hurried: true)
 }
 

@@ -35,6 +35,8 @@ data Call {
 data Task {
   first_call: (Size, Int)?,
   priority: Priority,
+  // The ticks that are left of its deadline, as of the end of the last tick.
+  time_left: Int?,
   turn_used: Size = 0,
   calls: List<Call> = [],
 }
@@ -68,9 +70,9 @@ pub fn Model.new(turn: Size, time_limits: [Size], blocks: Size, reserve: Size) -
   }
 }
 
-pub fn Model.start(edit self, routine: Size, input: Int, priority: Priority) {
+pub fn Model.start(edit self, routine: Size, input: Int, priority: Priority, deadline: Int?) {
   @turns.push(@tasks.size)
-  @tasks.push(Task { first_call: (routine, input), priority })
+  @tasks.push(Task { first_call: (routine, input), priority, time_left: deadline })
 }
 
 pub fn Model.tick(edit self) {
@@ -96,7 +98,8 @@ pub fn Model.tick(edit self) {
   }
 
   for region in 0..regions { @enforce_time_limit(region) }
-  while @enforce_along_a_chain() {}
+  for edit task in @tasks { task.time_left = task.time_left.map(ticks => ticks - 1) }
+  while @enforce_along_a_chain() or @enforce_a_deadline() {}
 
   @tasks[owner].turn_used += 1
   if @turns.has(owner) and @tasks[owner].turn_used == @turn {
@@ -390,8 +393,29 @@ fn Model.enforce_along_a_chain(edit self) -> Bool {
   false
 }
 
+fn Model.is_overdue(self, task: Size) -> Bool {
+  @tasks[task].time_left is some(ticks) and ticks <= 0
+}
+
+// Returns whether it aborted an add-on.
+fn Model.enforce_a_deadline(edit self) -> Bool {
+  for task in @turns.sorted() {
+    if @is_overdue(task) and @delaying_call(task) is some((other, depth)) {
+      @abort(other, depth, :overdue_task(TaskId(task + 1)))
+      return true
+    }
+  }
+
+  false
+}
+
+// The task and depth of the add-on that this task would abort, if it were overdue.
+fn Model.delaying_call(self, task: Size) -> (Size, Size)? {
+  (task, try @tasks[task].calls.find_where(call => call.add_on is not none))
+}
+
 fn Model.call(edit self, task: Size, routine: Size, input: Int) {
-  var add_on = @routines[routine].add_on
+  var add_on = if @is_overdue(task) { none } else { @routines[routine].add_on }
   if add_on is some(chosen) and @add_ons[chosen].is_disabled { add_on = none }
   if @innermost(task, (_, call, _) => call.routine == routine) is not none { add_on = none }
   @tasks[task].calls.push(Call { routine, add_on, input, variables: [input, 0, 0] })
@@ -463,7 +487,8 @@ fn is_own_doing(reason: Reason) -> Bool {
   reason is not (:fault(:out_of_memory)
     | :blocked_holder(_)
     | :disabled_elsewhere
-    | :exhausted_by_callee)
+    | :exhausted_by_callee
+    | :overdue_task(_))
 }
 
 fn Model.drop_calls(edit self, task: Size, depth: Size) {
