@@ -1,6 +1,10 @@
 // Aborts the add-ons that would go on delaying a task once it's overdue.
 part of evict
 
+// An overdue task is waiting for a lock, and another task's add-on, at this level of nesting, is in
+// its way.
+data Delay { overdue: Size, task: Size, level: Size }
+
 fn Core.set_deadline(edit self, index: Size, deadline: Deadline?) {
   edit task = @tasks[index]
 
@@ -14,17 +18,57 @@ fn Task.deadline_key(self, index: Size) -> (Int, Int, Size)? { (try @due, Int(@i
 
 fn Core.next_deadline(self) -> Int { @deadlines.first()?.key.0 else Int.max_value() }
 
-// Has the overdue tasks abort add-ons, with the lowest-numbered first each time.
+// Has the overdue tasks abort add-ons, with the lowest-numbered first each time. A task that's due
+// is only marked as overdue once it's outside any add-on.
 fn Core.enforce_deadlines(edit self) {
-  while @deadlines.first()?.key is some(key) and key.0 <= @now {
-    _ = @deadlines.remove(key)
-    @make_overdue(key.2)
+  loop {
+    key = @deadlines.first()?.key
+    if key is some((due, id, index)) and due <= @now {
+      if @tasks[index].transactions.is_empty() {
+        _ = @deadlines.remove((due, id, index))
+        @mark_overdue(index)
+      } else if @first_delay() is some(delay) and Int(@tasks[delay.overdue].id) < id {
+        @abort_for_deadline(delay.task, delay.level, delay.overdue)
+      } else {
+        @abort_for_deadline(index, level: 0, overdue: index)
+      }
+    } else {
+      delay = @first_delay() else return
+      @abort_for_deadline(delay.task, delay.level, delay.overdue)
+    }
   }
 }
 
-fn Core.make_overdue(edit self, index: Size) {
-  if not @tasks[index].transactions.is_empty() { @abort_for_deadline(index, 0, overdue: index) }
+fn Core.mark_overdue(edit self, index: Size) {
   @tasks[index].is_overdue = true
+  if @tasks[index].state is :waiting(region) { @wanted_by_overdue.add(region) }
+}
+
+// Notes that an overdue task has been given a lock. It has no other way to leave a queue.
+fn Core.note_overdue_served(edit self, region: u32) {
+  if not @memory.areas[region].lock.waiters.any(waiter => @tasks[waiter].is_overdue) {
+    @wanted_by_overdue.swap_remove(region)
+  }
+}
+
+// Returns the delay of the lowest-numbered overdue task that may abort the add-on in its way.
+fn Core.first_delay(self) -> Delay? {
+  var first: Delay? = none, ends = Map<u32, u32>()
+  for region in @wanted_by_overdue {
+    last = @last_lock(region, edit ends)
+    task = @memory.areas[last].lock.holder else panic("a lock that's waited for has a holder")
+    level = @answerable(task, last) else continue
+    for overdue in @memory.areas[region].lock.waiters {
+      waiter = @tasks[overdue]
+      if waiter.is_overdue
+          and waiter.priority >= @tasks[task].priority
+          and (first is not some(other) or Int(waiter.id) < Int(@tasks[other.overdue].id)) {
+        first = Delay { overdue, task, level }
+      }
+    }
+  }
+
+  first
 }
 
 fn Core.abort_for_deadline(edit self, index: Size, level: Size, overdue: Size) {

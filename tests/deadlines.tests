@@ -1,10 +1,11 @@
-import evict { Allowance, Kernel }
+import evict { Allowance, Kernel, Settings }
 
 import ./helpers { endings, extended, finish, kernel_with_wheel_and_log, padded, routine }
 
 const steer = "lock wheel; return 7"
 const spin = "spin:; goto spin"
 const hog = "lock wheel; store wheel 0 45; {spin}"
+const log_hog = "lock log; store log 0 45; {spin}"
 
 test "a deadline cuts short steering's own stuck add-on, which stays enabled" {
   var (kernel, wheel, _) = kernel_with_wheel_and_log()
@@ -81,4 +82,113 @@ test "a deadline ends with its task, and may be as far off as an Int allows" {
   expect endings(edit kernel) == [(1, 30)]
   kernel.start(slow, 0, deadline: each(Int.max_value() - 30, Int.max_value()))
   expect endings(edit kernel) == [(2, 60)]
+}
+
+fn kernel_with_two_hogs_in_the_way() -> (Kernel, evict.Region) {
+  var (kernel, _, log) = kernel_with_wheel_and_log()
+  for name in ["a", "b"] {
+    kernel.start(extended(edit kernel, name, "return 0", log_hog), 0)
+  }
+
+  kernel.start(routine(edit kernel, "record", "lock wheel; lock log; return 1"), 0)
+  _ = kernel.run(25)
+  (kernel, log)
+}
+
+test "an overdue task aborts each add-on that comes into its way along a chain, once it waits" {
+  var (kernel, log) = kernel_with_two_hogs_in_the_way()
+  kernel.start(routine(edit kernel, "steer", steer), 0, deadline: 10)
+  expect finish(edit kernel)[..4] == [
+    "tick 51: task 1 aborted a+ in a, line 4: task 4 was overdue",
+    "tick 51: task 2 aborted b+ in b, line 2: task 4 was overdue",
+    "tick 52: task 3 finished with 1",
+    "tick 53: task 4 finished with 7",
+  ]
+
+  expect kernel.word(log, 0) == 0 and kernel.disabled_add_ons().is_empty()
+}
+
+test "with a priority too, it only has to abort the add-on that has the lock" {
+  var (kernel, log) = kernel_with_two_hogs_in_the_way()
+  kernel.start(routine(edit kernel, "steer", steer), 0, priority: 1, deadline: 10)
+  expect kernel.run(10).map(event => "{event}")
+    == ["tick 35: task 1 aborted a+ in a, line 4: task 4 was overdue"]
+  expect kernel.holder(log) == 3
+  expect kernel.run(2).map(event => "{event}")
+    == ["tick 36: task 3 finished with 1", "tick 37: task 4 finished with 7"]
+}
+
+test "an add-on in a task of a higher priority is spared" {
+  var (kernel, wheel, _) = kernel_with_wheel_and_log()
+  kernel.start(routine(edit kernel, "holder", padded("lock wheel", 30)), 0)
+  kernel.start(routine(edit kernel, "steer", steer), 0, deadline: 40)
+  _ = kernel.run(12)
+  kernel.start(extended(edit kernel, "map", "return 0", hog), 0, priority: 1)
+  expect kernel.run(20).size == 1 and kernel.holder(wheel) == 3
+  expect finish(edit kernel) == [
+    "tick 52: task 3 aborted and disabled map+ in map, line 4: it kept a task waiting too long for wheel",
+    "tick 53: task 3 finished with 0",
+    "tick 54: task 2 finished with 7",
+  ]
+}
+
+test "it's the task's own priority that spares an add-on, and not its urgency" {
+  var (kernel, _, _) = kernel_with_wheel_and_log()
+  kernel.start(extended(edit kernel, "map", "", log_hog), 0)
+  kernel.start(routine(edit kernel, "late", "lock log"), 0, deadline: 15)
+  _ = kernel.run(12)
+  kernel.start(routine(edit kernel, "read", "lock log"), 0, priority: 1)
+  expect finish(edit kernel)[0] == "tick 15: task 1 aborted map+ in map, line 4: task 2 was overdue"
+}
+
+test "each add-on that the holder calls later is aborted in the tick of its call" {
+  var (kernel, _, _) = kernel_with_wheel_and_log(Settings { turn: 1 })
+  _ = extended(edit kernel, "map", "return 0", "return 1")
+  kernel.start(routine(edit kernel, "holder", "lock wheel; x = call map 0; x = call map 0"), 0)
+  kernel.start(routine(edit kernel, "steer", steer), 0, deadline: 0)
+  expect finish(edit kernel) == [
+    "tick 3: task 1 aborted map+ in map, line 1: task 2 was overdue",
+    "tick 5: task 1 aborted map+ in map, line 1: task 2 was overdue",
+    "tick 7: task 1 finished with 0",
+    "tick 8: task 2 finished with 7",
+  ]
+}
+
+test "the lowest-numbered overdue task goes first, whether it waits or is inside the add-on" {
+  var (kernel, _, _) = kernel_with_wheel_and_log()
+  _ = extended(edit kernel, "inner", "", log_hog)
+  late = routine(edit kernel, "late", "{"x = 0; ".repeat(10)}lock log")
+  var routines = [late, extended(edit kernel, "outer", "", "x = call inner 0")]
+  is_waiter_first = each(true, false)
+  if not is_waiter_first { routines.reverse() }
+  for started in routines { kernel.start(started, 0, deadline: 40) }
+  expect finish(edit kernel)[..2]
+    == if is_waiter_first {
+      [
+        "tick 40: task 2 aborted inner+ in inner, line 4: task 1 was overdue",
+        "tick 40: task 2 aborted outer+ in outer, line 1: task 2 was overdue",
+      ]
+    } else {
+      [
+        "tick 40: task 1 aborted inner+ in inner, line 4: the add-on that called it was aborted",
+        "tick 40: task 1 aborted outer+ in outer, line 1: task 1 was overdue",
+      ]
+    }
+}
+
+test "an abort along a chain that a deadline's abort brings about goes before the next one" {
+  var (kernel, _, _) = kernel_with_wheel_and_log(Settings { turn: 1 })
+  map = extended(edit kernel, "map", "", log_hog)
+  for started in [map, extended(edit kernel, "other", "", log_hog), map] {
+    kernel.start(started, 0)
+  }
+
+  kernel.start(routine(edit kernel, "record", "lock wheel; lock log"), 0)
+  kernel.start(routine(edit kernel, "steer", steer), 0, deadline: 35)
+  blocked = "it blocked the holder of wheel for too long"
+  expect finish(edit kernel).filter(event => event.contains("aborted")) == [
+    "tick 29: task 1 aborted map+ in map, line 4: {blocked}",
+    "tick 35: task 2 aborted other+ in other, line 4: task 5 was overdue",
+    "tick 35: task 3 aborted map+ in map, line 2: {blocked}",
+  ]
 }

@@ -411,7 +411,15 @@ fn Model.enforce_a_deadline(edit self) -> Bool {
 
 // The task and depth of the add-on that this task would abort, if it were overdue.
 fn Model.delaying_call(self, task: Size) -> (Size, Size)? {
-  (task, try @tasks[task].calls.find_where(call => call.add_on is not none))
+  chain = @chain(task)
+  at = try chain.find_where(each => @add_on_depth(each) is not none)
+  if at == 0 {
+    return (task, try @tasks[task].calls.find_where(call => call.add_on is not none))
+  }
+
+  if @tasks[chain[at]].priority > @tasks[task].priority { return none }
+  wanted = @queues.find_where(queue => queue.has(chain[at - 1])) else panic("it's waiting")
+  (chain[at], try @answers_for(chain[at], wanted))
 }
 
 fn Model.call(edit self, task: Size, routine: Size, input: Int) {
