@@ -120,3 +120,21 @@ test "those comparisons reach every kind of abort" {
   // and a deadlock of built-in scripts.
   expect reasons.size == 20
 }
+
+test "with deadlines, they reach aborts in the overdue task and in others, beside the time limits" {
+  set_time_limit(120s)
+  var kinds = Set<Text>()
+  for seed in 0..50 {
+    for event in compare(seed, is_tangled: true, is_hurried: true) {
+      :aborted(abort) = event.what else continue
+      match abort.reason {
+        :overdue_task(task) => kinds.add(if task == event.task { "own" } else { "in the way" })
+        :hogged_lock(_) => kinds.add("hog")
+        :blocked_holder(_) => kinds.add("blocked")
+        else => {}
+      }
+    }
+  }
+
+  expect kinds.size == 4
+}

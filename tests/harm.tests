@@ -3,7 +3,7 @@
 import evict { Allowance, Event, Kernel, Settings }
 import random
 
-import ./helpers { finish, routine }
+import ./helpers { finish, padded, routine }
 import ./scripts {
   Statement, add_regions, random_allowance, random_script, source, tangled_script, visible_data,
 }
@@ -128,6 +128,71 @@ test "no add-on can stall steering by blocking the built-in scripts in its way" 
   // each task. Every other task may have a turn before each of the nine built-in instructions.
   events = kernel.run(routines * (1 + hogs) * time_limit + 9 * ((hogs + 2) * turn + 1))
   expect events.any(event => event.task == task and event.what == :finished(7))
+}
+
+test "a busy higher priority that wants no lock only puts off what others do" (seed: u32) {
+  var rng = random.new(seed)
+  var kernel = Kernel(Settings { turn: 1 + rng.below(6) })
+  _ = add_regions(edit kernel, List.filled_by(3, _ => 1 + rng.below(20)))
+  others = List.filled_by(routines, i => {
+    kernel.add_routine("routine{i}", source(tangled_script(edit rng, i, may_loop: false)))
+  })
+
+  for other in others {
+    script = source(tangled_script(edit rng, routines, may_loop: true))
+    if rng.chance(0.7) {
+      kernel.install(other, "any", script, Allowance { ticks: 60 })
+    }
+  }
+
+  for _ in 0..6 {
+    kernel.start(others[rng.below(routines)], 0, priority: rng.below(2))
+    _ = kernel.run(rng.below(6))
+  }
+
+  // The copy is interrupted after each tick, for longer than any time limit.
+  busy = routine(edit kernel, "busy", padded("", 25))
+  var interrupted = copy kernel
+  for _ in 0..200 {
+    task = interrupted.start(busy, 0, priority: 2)
+    expect interrupted.run(25).map(event => event.task) == [task]
+    expect interrupted.run(1).map(event => (event.task, event.what))
+      == kernel.run(1).map(event => (event.task, event.what))
+  }
+}
+
+test "once steering is overdue, no add-on costs it a tick, whatever the limits are" (seed: u32) {
+  var rng = random.new(seed)
+  var kernel = Kernel(Settings { turn: 1 + rng.below(8) })
+  _ = add_regions(edit kernel, [1_000_000, 1_000_000, 1_000_000])
+
+  // They all take their locks in the same order, so none fails for a deadlock.
+  all = [
+    routine(edit kernel, "routine0", "lock region2"),
+    routine(edit kernel, "routine1", "lock region1; x = call routine0 0"),
+    routine(edit kernel, "routine2", "lock region1; lock region2"),
+    routine(edit kernel, "routine3", "lock region0; x = call routine1 0"),
+  ]
+
+  for each in all {
+    script = source(tangled_script(edit rng, routines, may_loop: true))
+    if rng.chance(0.7) {
+      kernel.install(each, "any", script, Allowance { ticks: 1 << 50, changes: 1 << 50 })
+    }
+  }
+
+  others = 1 + rng.below(4)
+  for _ in 0..others {
+    kernel.start(all[rng.below(routines)], 0, priority: rng.below(3))
+    _ = kernel.run(rng.below(10))
+  }
+
+  deadline = rng.below(30)
+  task = kernel.start(all[3], 0, priority: 3, deadline: deadline)
+
+  // The longest built-in routine takes eight ticks, and each task may have to run it once.
+  events = kernel.run(deadline + 8 * (others + 1))
+  expect events.any(event => event.task == task and event.what is :finished(_))
 }
 
 test "no task's work is lost when it shares data with add-ons that abort" (seed: u32) {
