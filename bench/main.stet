@@ -102,6 +102,41 @@ fn many_locks() {
   )
 }
 
+fn urgent_steering() {
+  var kernel = Kernel()
+  _ = kernel.add_region("total", [0], time_limit: 100)
+  _ = kernel.add_region("log", [0], time_limit: 1 << 40)
+  stuck = extended(edit kernel, "stuck", "", "lock log\nspin:\ngoto spin")
+  for _ in 0..200 { kernel.start(stuck, 0) }
+  _ = kernel.run(2000)
+  routine = extended(edit kernel, "count", count, count)
+  timed("an urgent task, beside 200 stuck add-ons", 1_000_000, () => {
+    for _ in 0..1_000_000 {
+      kernel.start(routine, 0, priority: 1, deadline: 50)
+      if kernel.run(10).size != 1 { return false }
+    }
+
+    true
+  })
+}
+
+// A built-in script has the lock until they have all queued for it, with the priorities rising.
+fn queue(label: Str, size: Size, priorities: Size, deadline: Int?) {
+  var kernel = Kernel(Settings { turn: 1 })
+  total = kernel.add_region("total", [0], time_limit: 1 << 40)
+  kernel.start(kernel.add_routine("hold", "lock total\n{repeated("")}"), size * priorities)
+  routine = extended(edit kernel, "count", count, count)
+  timed(label, size, () => {
+    for priority in 0..priorities {
+      for _ in 0..size / priorities { kernel.start(routine, 0, priority, deadline) }
+      _ = kernel.run(size / priorities + 1)
+    }
+
+    _ = kernel.run(1 << 40)
+    kernel.word(total, 0) == size
+  })
+}
+
 fn main() {
   instructions(turn: 10)
   instructions(turn: 1000)
@@ -112,4 +147,7 @@ fn main() {
   disabled_crowd()
   chain()
   many_locks()
+  urgent_steering()
+  queue("a queued task, all of them falling overdue", 200_000, priorities: 1, deadline: 200_010)
+  queue("a queued task, among 250 priorities", 10_000, priorities: 250, deadline: none)
 }
