@@ -140,8 +140,8 @@ type Core {
   stalls: List<Stall> = [],
   // The tasks that have yet to be overdue, by when they're due, then their numbers and places.
   deadlines: SortedMap<(Int, Int, Size), ()> = SortedMap(),
-  // The regions that an overdue task is waiting for.
-  wanted_by_overdue: Set<u32> = Set(),
+  // The overdue tasks that are waiting for each region, if it has any.
+  overdue_waiters: Map<u32, Set<Size>> = Map(),
   events: List<Event> = [],
   now: Int = 0,
 }

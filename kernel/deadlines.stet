@@ -41,27 +41,30 @@ fn Core.enforce_deadlines(edit self) {
 
 fn Core.mark_overdue(edit self, index: Size) {
   @tasks[index].is_overdue = true
-  if @tasks[index].state is :waiting(region) { @wanted_by_overdue.add(region) }
+  if @tasks[index].state is :waiting(region) { @add_overdue_waiter(index, region) }
 }
 
-// Notes that an overdue task has been given a lock. It has no other way to leave a queue.
-fn Core.note_overdue_served(edit self, region: u32) {
-  if not @memory.areas[region].lock.waiters.any(waiter => @tasks[waiter].is_overdue) {
-    @wanted_by_overdue.swap_remove(region)
-  }
+fn Core.add_overdue_waiter(edit self, index: Size, region: u32) {
+  @overdue_waiters.get_or_insert(region, Set()).add(index)
+}
+
+// An overdue task has no add-on to be aborted, so it only leaves a queue by getting the lock.
+fn Core.remove_overdue_waiter(edit self, index: Size, region: u32) {
+  edit waiters = @overdue_waiters.get(region) else panic("it was noted as it began to wait")
+  waiters.swap_remove(index)
+  if waiters.is_empty() { _ = @overdue_waiters.swap_remove(region) }
 }
 
 // Returns the delay of the lowest-numbered overdue task that may abort the add-on in its way.
 fn Core.first_delay(self) -> Delay? {
   var first: Delay? = none, ends = Map<u32, u32>()
-  for region in @wanted_by_overdue {
+  for region, waiters in @overdue_waiters {
     last = @last_lock(region, edit ends)
     task = @memory.areas[last].lock.holder else panic("a lock that's waited for has a holder")
     level = @answerable(task, last) else continue
-    for overdue in @memory.areas[region].lock.waiters {
+    for overdue in waiters {
       waiter = @tasks[overdue]
-      if waiter.is_overdue
-          and waiter.priority >= @tasks[task].priority
+      if waiter.priority >= @tasks[task].priority
           and (first is not some(other) or Int(waiter.id) < Int(@tasks[other.overdue].id)) {
         first = Delay { overdue, task, level }
       }

@@ -27,7 +27,7 @@ fn Core.lock(edit self, index: Size, region: u32) {
     @note_waiters_changed(region)
     @watch(region)
     @watch_chains(index, region)
-    if @tasks[index].is_overdue { @wanted_by_overdue.add(region) }
+    if @tasks[index].is_overdue { @add_overdue_waiter(index, region) }
     prove @timers_are_right()
   }
 }
@@ -108,7 +108,7 @@ fn Core.release(edit self, index: Size, position: Size) {
   if @memory.areas[region].lock.release(place, @now) is some(next) {
     @tasks[next].receive_lock(region)
     @note_waiters_changed(region)
-    if @tasks[next].is_overdue { @note_overdue_served(region) }
+    if @tasks[next].is_overdue { @remove_overdue_waiter(next, region) }
   }
 
   prove locks_are_right(@tasks, @memory.areas)

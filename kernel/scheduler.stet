@@ -75,7 +75,7 @@ fn Core.run_slice(edit self, limit: Size) -> Size {
   if @now >= @next_check { @evict_hogs() }
   proof @stalls_are_watched()
   if not @chained.is_empty() { @abort_overdue_stalls() }
-  if not @deadlines.is_empty() or not @wanted_by_overdue.is_empty() { @enforce_deadlines() }
+  if not @deadlines.is_empty() or not @overdue_waiters.is_empty() { @enforce_deadlines() }
   @round().turn_left -= ticks
   if @round().turn_left == 0 or @tasks[owner].state is :ended { @pass_turn() }
   ticks
