@@ -14,6 +14,7 @@ part kernel/events
 part kernel/locking
 part kernel/rules/chains
 part kernel/rules/data
+part kernel/rules/deadlines
 part kernel/rules/reasons
 part kernel/rules/tasks
 part kernel/rules/time
@@ -23,6 +24,7 @@ part kernel/watchdog
 part proofs/aborts
 part proofs/blocks
 part proofs/chains
+part proofs/deadlines
 part proofs/locks
 
 import bitset { BitSet }
@@ -247,12 +249,31 @@ pub fn Kernel.start(
     @core.tasks.size - 1
   }
 
+  spec was = old @core
+  prove every other: Size {
+    @core.spare_tasks.count_of(other)
+      == if other == index { 0 } else { was.spare_tasks.count_of(other) }
+  }
+
+  prove every other: Size {
+    @core.spare_tasks.has(other) == (other != index and was.spare_tasks.has(other))
+  }
+
+  prove every round in was.rounds { round.turns.items().count_of(index) == 0 }
+  prove every key: (Int, Int, Size) {
+    if was.deadlines.has(key) { key.2 != index }
+  }
+
+  prove @core.tasks[index].state is :ended and @core.tasks[index].transactions.is_empty()
   edit task = @core.tasks[index]
   task.id = @last_task
   task.state = :new(routine.index, input)
   task.priority = priority
   @core.set_deadline(index, deadline)
   @core.join_round(index)
+  prove turns_are_right(@core.tasks, @core.rounds, @core.top, @core.spare_tasks)
+  prove deadlines_are_right(@core.tasks, @core.spare_tasks, @core.deadlines, @core.now)
+  prove overdue_are_noted(@core.tasks, @core.overdue_waiters)
   @last_task
 }
 

@@ -145,8 +145,19 @@ fn Core.disable(edit self, add_on: Size) {
   }
 
   var inside = List<Size>()
-  for round in @rounds {
-    for index in round.turns {
+  for priority, round in @rounds {
+    invariant every at, task in @tasks {
+      if task.priority < priority and task.level_of(add_on) is not none { inside.has(at) }
+    }
+
+    for place, index in round.turns {
+      invariant every at, task in @tasks {
+        if (task.priority < priority or round.turns.items()[..place].has(at))
+            and task.level_of(add_on) is not none {
+          inside.has(at)
+        }
+      }
+
       if @tasks[index].level_of(add_on) is not none { inside.push(index) }
     }
   }

@@ -2,10 +2,38 @@
 part of evict
 
 // An overdue task is waiting for a lock, and another task's add-on, at this level of nesting, is in
-// its way.
-data Delay { overdue: Size, task: Size, level: Size }
+// its way. For proofs, this has the lock that the add-on answers for.
+data Delay { overdue: Size, last: ProofOnly<u32>, task: Size, level: Size }
 
 fn Core.set_deadline(edit self, index: Size, deadline: Deadline?) {
+  proved require @deadlines.is_valid()
+  spec was = (old @tasks)[index]
+  claim identical(self, Core {
+    ..old self,
+    tasks: (old @tasks).with_item_at(index, Task {
+      ..was,
+      due: @tasks[index].due,
+      is_overdue: deadline == 0,
+    }),
+    deadlines: @deadlines,
+  })
+
+  claim if deadline is some(ticks) and @now + ticks <= Int.max_value() {
+    @tasks[index].due == @now + ticks
+  } else {
+    @tasks[index].due is none
+  }
+
+  claim @deadlines.is_valid()
+  claim every key: (Int, Int, Size) {
+    @deadlines.has(key)
+      == ((old @deadlines).has(key)
+        or (deadline != 0
+          and @tasks[index].due == key.0
+          and Int(was.id) == key.1
+          and index == key.2))
+  }
+
   edit task = @tasks[index]
 
   // The clock never gets to a deadline that's past its last tick.
@@ -21,7 +49,12 @@ fn Core.next_deadline(self) -> Int { @deadlines.first()?.key.0 else Int.max_valu
 // Has the overdue tasks abort add-ons, with the lowest-numbered first each time. A task that's due
 // is only marked as overdue once it's outside any add-on.
 fn Core.enforce_deadlines(edit self) {
+  proved require @is_sound() and @is_up_to_date() and none_outstays(@tasks, @memory.areas)
+  claim @is_sound() and @is_up_to_date() and none_outstays(@tasks, @memory.areas)
+
   loop {
+    invariant @is_sound() and @is_up_to_date() and none_outstays(@tasks, @memory.areas)
+
     key = @deadlines.first()?.key
     if key is some((due, id, index)) and due <= @now {
       if @tasks[index].transactions.is_empty() {
@@ -50,6 +83,14 @@ fn Core.add_overdue_waiter(edit self, index: Size, region: u32) {
 
 // An overdue task has no add-on to be aborted, so it only leaves a queue by getting the lock.
 fn Core.remove_overdue_waiter(edit self, index: Size, region: u32) {
+  claim identical(self, Core { ..old self, overdue_waiters: @overdue_waiters })
+  claim every at: u32 {
+    every task: Size {
+      is_noted(@overdue_waiters, at, task)
+        == (is_noted(old @overdue_waiters, at, task) and (at, task) != (region, index))
+    }
+  }
+
   edit waiters = @overdue_waiters.get(region) else panic("it was noted as it began to wait")
   waiters.swap_remove(index)
   if waiters.is_empty() { _ = @overdue_waiters.swap_remove(region) }
@@ -57,16 +98,23 @@ fn Core.remove_overdue_waiter(edit self, index: Size, region: u32) {
 
 // Returns the delay of the lowest-numbered overdue task that may abort the add-on in its way.
 fn Core.first_delay(self) -> Delay? {
+  proved require @is_sound()
+  claim if result is some(delay) { @is_real_delay(delay) }
+
   var first: Delay? = none, ends = Map<u32, u32>()
   for region, waiters in @overdue_waiters {
+    invariant @are_ends(ends) and if first is some(delay) { @is_real_delay(delay) }
+
     last = @last_lock(region, edit ends)
     task = @memory.areas[last].lock.holder else panic("a lock that's waited for has a holder")
     level = @answerable(task, last) else continue
     for overdue in waiters {
+      invariant if first is some(delay) { @is_real_delay(delay) }
+
       waiter = @tasks[overdue]
       if waiter.priority >= @tasks[task].priority
           and (first is not some(other) or Int(waiter.id) < Int(@tasks[other.overdue].id)) {
-        first = Delay { overdue, task, level }
+        first = Delay { overdue, last: proof_only(last), task, level }
       }
     }
   }
@@ -75,8 +123,16 @@ fn Core.first_delay(self) -> Delay? {
 }
 
 fn Core.abort_for_deadline(edit self, index: Size, level: Size, overdue: Size) {
+  proved require @is_sound() and @is_up_to_date()
+  proved require overdue < @tasks.size
+    and index < @tasks.size
+    and level < @tasks[index].transactions.size
+  proved require @has_grounds(index, level, :overdue_task(@tasks[overdue].id))
+  claim @is_sound() and @is_up_to_date() and none_outstays(@tasks, @memory.areas)
+
   @abort(index, level, :overdue_task(@tasks[overdue].id))
 
   // That can hand a lock to a call that has no time left, which goes before the next deadline's.
+  proof @stalls_are_watched()
   if not @chained.is_empty() { @abort_overdue_stalls() }
 }

@@ -74,7 +74,12 @@ pub fn Lock.release(edit self, place: Size, now: Int) -> Size? {
     @queue() == (old self).queue().without(place)
   }
 
+  claim every task: Size {
+    @times_queued(task) == (old self).times_queued(task) - Int(result == task)
+  }
+
   // The new holder isn't charged for the last one's time.
+  claim not @is_paused and @stood_still == 0
   claim @contended_since == now and every add_on: Size { @time_left(add_on) == @time_limit }
 
   @holder = if @has_waiter() { @waiters.remove(place) } else { none }

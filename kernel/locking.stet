@@ -118,10 +118,13 @@ fn Core.release(edit self, index: Size, position: Size) {
   prove logs_lead_to(@committed, @tasks, @memory)
   prove every one in @tasks { one.keeps_callers_work(@memory.words) }
   prove @timers_are_right()
+  prove turns_are_right(@tasks, @rounds, @top, @spare_tasks)
+  prove deadlines_are_right(@tasks, @spare_tasks, @deadlines, @now)
+  prove overdue_are_noted(@tasks, @overdue_waiters)
 }
 
 fn Core.stop_waiting(edit self, index: Size) {
-  proved require @is_sound()
+  proved require @is_sound() and index < @tasks.size and not @tasks[index].is_overdue
   claim @is_sound()
   claim identical(@memory, Memory { ..old @memory, areas: @memory.areas })
   claim @only_aborted(old self) and keeps_others_calls(old @tasks, @tasks, index)

@@ -42,6 +42,21 @@ fn Task.complete_instruction(edit self) { @frame().position += 1 }
 fn Core.round(self) -> edit Round { @rounds[@top] }
 
 fn Core.join_round(edit self, index: Size) {
+  spec joined = (old @tasks)[index].priority
+  claim identical(self, Core {
+    ..old self,
+    rounds: @rounds,
+    top: @top,
+    has_urgency_changed: @has_urgency_changed,
+  })
+
+  claim @top == max(old @top, joined)
+    and @has_urgency_changed == (old @has_urgency_changed or joined > old @top)
+  claim @rounds.size == max(old @rounds.size, joined + 1) and every at, round in @rounds {
+    was = if at < old @rounds.size { (old @rounds)[at].turns.items() } else { [] }
+    round.turns.items() == if at == joined { was + [index] } else { was }
+  }
+
   priority = @tasks[index].priority
   while @rounds.size <= priority { @rounds.push(Round { turn_left: @settings.turn }) }
   @rounds[priority].turns.push_back(index)
@@ -115,6 +130,10 @@ fn Core.pass_turn(edit self) {
 
 // A task may end on a lent turn, so it's only recycled when it comes up in its own round.
 fn Core.recycle_ended(edit self) {
+  proved require @is_sound()
+  claim @is_sound()
+  claim if @round().turns.items().first() is some(index) { @tasks[index].state is not :ended }
+
   edit round = @rounds[@top]
   while round.turns.first() is some(index) and @tasks[index].state is :ended {
     if @tasks[index].deadline_key(index) is some(key) { _ = @deadlines.remove(key) }

@@ -9,6 +9,8 @@ spec fn Core.only_aborted(self, before: Core) -> Bool {
     charged_to: @charged_to,
     add_ons: @add_ons,
     tasks: @tasks,
+    has_urgency_changed: @has_urgency_changed,
+    overdue_waiters: @overdue_waiters,
     events: @events,
   })
     and @add_ons.size == before.add_ons.size
@@ -24,6 +26,9 @@ spec fn Core.only_aborted(self, before: Core) -> Bool {
       task.transactions.size <= was.transactions.size
         and (every level, each in task.transactions { identical(each, was.transactions[level]) })
         and task.id == was.id
+        and task.priority == was.priority
+        and task.due == was.due
+        and task.is_overdue == was.is_overdue
         and task.ticks_used == was.ticks_used
         and (task.state == was.state or task.state is :ready)
     })

@@ -46,7 +46,9 @@ spec fn Core.only_charged(self, before: Core) -> Bool {
 
 // Whether the next check is soon enough for an add-on that begins now, under this region's lock.
 spec fn Core.is_watched_for(self, add_on: Size, region: u32) -> Bool {
-  if @memory.areas.get(region) is some(area) and area.lock.has_waiter() {
+  if @memory.areas.get(region) is some(area)
+      and area.lock.has_waiter()
+      and not area.lock.is_on_hold(add_on) {
     @next_check <= max(area.lock.charged_until, @now) + area.lock.time_left(add_on)
   }
 }
