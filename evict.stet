@@ -26,6 +26,7 @@ part proofs/blocks
 part proofs/chains
 part proofs/deadlines
 part proofs/locks
+part proofs/priorities
 
 import bitset { BitSet }
 import sorted { SortedMap }
@@ -107,6 +108,9 @@ pub type Kernel {
   claim @core.has_no_hog() or @now == Int.max_value()
   // Nor is any still blocking a lock's built-in holder, once it has been charged that lock's limit.
   claim none_outstays(@core.tasks, @core.memory.areas)
+  // An overdue task isn't inside an add-on, and only a higher-priority task's can be in its way.
+  claim @core.no_deadline_is_due()
+    and none_delays_the_overdue(@core.tasks, @core.memory.areas, @now)
 
 // All that changes as tasks run. It's apart from Kernel, whose claims have to hold whenever it's
 // passed to a function, so that a helper can do just a part of a change.
@@ -242,6 +246,16 @@ pub fn Kernel.start(
   deadline: Deadline? = none,
 ) -> ignorable TaskId {
   require routine.index < @core.routines.size
+  claim any task in @core.tasks {
+    task.id == result
+      and task.state == :new(routine.index, input)
+      and task.priority == priority
+      and if deadline is some(ticks) and @now + ticks <= Int.max_value() {
+        task.due == @now + ticks
+      } else {
+        task.due is none
+      }
+  }
 
   @last_task += 1
   index = @core.spare_tasks.pop() else {

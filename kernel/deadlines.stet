@@ -50,7 +50,14 @@ fn Core.next_deadline(self) -> Int { @deadlines.first()?.key.0 else Int.max_valu
 // is only marked as overdue once it's outside any add-on.
 fn Core.enforce_deadlines(edit self) {
   proved require @is_sound() and @is_up_to_date() and none_outstays(@tasks, @memory.areas)
+
+  // The clock never runs past a deadline, so no abort comes late.
+  proved require every key: (Int, Int, Size) {
+    if @deadlines.has(key) { @now <= key.0 }
+  }
+
   claim @is_sound() and @is_up_to_date() and none_outstays(@tasks, @memory.areas)
+  claim @no_deadline_is_due() and none_delays_the_overdue(@tasks, @memory.areas, @now)
 
   loop {
     invariant @is_sound() and @is_up_to_date() and none_outstays(@tasks, @memory.areas)
@@ -100,16 +107,28 @@ fn Core.remove_overdue_waiter(edit self, index: Size, region: u32) {
 fn Core.first_delay(self) -> Delay? {
   proved require @is_sound()
   claim if result is some(delay) { @is_real_delay(delay) }
+  claim if result is none {
+    every region: u32 { @is_clear_at(region) }
+  }
 
   var first: Delay? = none, ends = Map<u32, u32>()
   for region, waiters in @overdue_waiters {
     invariant @are_ends(ends) and if first is some(delay) { @is_real_delay(delay) }
+    invariant if first is none {
+      every done: u32 { _rest.has(done) or @is_clear_at(done) }
+    }
 
     last = @last_lock(region, edit ends)
     task = @memory.areas[last].lock.holder else panic("a lock that's waited for has a holder")
     level = @answerable(task, last) else continue
+    spec earlier = first
     for overdue in waiters {
       invariant if first is some(delay) { @is_real_delay(delay) }
+      invariant if first is none {
+        earlier is none and every done in waiters {
+          _rest.has(done) or @tasks[done].priority < @tasks[task].priority
+        }
+      }
 
       waiter = @tasks[overdue]
       if waiter.priority >= @tasks[task].priority

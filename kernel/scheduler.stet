@@ -70,9 +70,10 @@ fn Core.set_top(edit self, priority: Priority) {
 
 // Runs one task until it needs the kernel or its turn is over, and returns the ticks that passed.
 fn Core.run_slice(edit self, limit: Size) -> Size {
-  proved require @is_sound() and @is_up_to_date()
+  proved require @is_sound() and @is_up_to_date() and @no_deadline_is_due()
   claim @is_sound() and @is_up_to_date() and @turn_is_live()
   claim none_outstays(@tasks, @memory.areas)
+  claim @no_deadline_is_due() and none_delays_the_overdue(@tasks, @memory.areas, @now)
 
   if @has_urgency_changed { @update_pauses() }
   owner = @round().turns[0]
@@ -90,9 +91,12 @@ fn Core.run_slice(edit self, limit: Size) -> Size {
   if @now >= @next_check { @evict_hogs() }
   proof @stalls_are_watched()
   if not @chained.is_empty() { @abort_overdue_stalls() }
+  proof @delays_are_noted()
   if not @deadlines.is_empty() or not @overdue_waiters.is_empty() { @enforce_deadlines() }
+  prove @no_deadline_is_due() and none_delays_the_overdue(@tasks, @memory.areas, @now)
   @round().turn_left -= ticks
   if @round().turn_left == 0 or @tasks[owner].state is :ended { @pass_turn() }
+  proof @first_has_top_priority()
   ticks
 }
 
@@ -114,6 +118,9 @@ fn Core.runner_for(self, index: Size) -> Size? {
 fn Core.pass_turn(edit self) {
   proved require @is_sound()
   claim @is_sound() and @turn_is_live()
+  claim every key: (Int, Int, Size) {
+    if @deadlines.has(key) { (old @deadlines).has(key) }
+  }
 
   edit round = @rounds[@top]
   if @tasks[round.turns[0]].state is not :ended and round.turns.pop_front() is some(index) {
@@ -132,6 +139,10 @@ fn Core.pass_turn(edit self) {
 fn Core.recycle_ended(edit self) {
   proved require @is_sound()
   claim @is_sound()
+  claim every key: (Int, Int, Size) {
+    if @deadlines.has(key) { (old @deadlines).has(key) }
+  }
+
   claim if @round().turns.items().first() is some(index) { @tasks[index].state is not :ended }
 
   edit round = @rounds[@top]

@@ -11,3 +11,20 @@ spec fn Core.is_real_delay(self, delay: Delay) -> Bool {
     and task.answers_for(delay.level, delay.last)
     and task.priority <= late.priority
 }
+
+// Whether no overdue task that's waiting for this region has an add-on to abort.
+spec fn Core.is_clear_at(self, region: u32) -> Bool {
+  every index, late in @tasks {
+    if late.is_overdue and waits_for(@tasks, index, region) {
+      only_higher_blocks(@tasks, @memory.areas, region, late.priority)
+    }
+  }
+}
+
+proof fn Core.delays_are_noted(self) {
+  require calls_are_right(@tasks, @add_ons) and overdue_are_noted(@tasks, @overdue_waiters)
+  require deadlines_are_right(@tasks, @spare_tasks, @deadlines, @now)
+  claim if @deadlines.is_empty() and @overdue_waiters.is_empty() {
+    @no_deadline_is_due() and none_delays_the_overdue(@tasks, @memory.areas, @now)
+  }
+}
