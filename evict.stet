@@ -18,6 +18,7 @@ part kernel/rules/deadlines
 part kernel/rules/reasons
 part kernel/rules/tasks
 part kernel/rules/time
+part kernel/rules/urgency
 part kernel/scheduler
 part kernel/urgency
 part kernel/watchdog

@@ -71,6 +71,7 @@ fn Core.set_top(edit self, priority: Priority) {
 // Runs one task until it needs the kernel or its turn is over, and returns the ticks that passed.
 fn Core.run_slice(edit self, limit: Size) -> Size {
   proved require @is_sound() and @is_up_to_date() and @no_deadline_is_due()
+  proved require @turn_is_live()
   claim @is_sound() and @is_up_to_date() and @turn_is_live()
   claim none_outstays(@tasks, @memory.areas)
   claim @no_deadline_is_due() and none_delays_the_overdue(@tasks, @memory.areas, @now)
@@ -103,8 +104,12 @@ fn Core.run_slice(edit self, limit: Size) -> Size {
 // Returns the task that will use this one's turn, or none if it's behind a deadlock that a time
 // limit has yet to break. This is Brent's way of finding a cycle.
 fn Core.runner_for(self, index: Size) -> Size? {
+  claim if result is some(found) { lends_to(@tasks, @memory.areas, index, found) }
+
   var runner = index, landmark = index, steps: Size = 0
   while @blocker_of(runner) is some(holder) {
+    invariant lends_to(@tasks, @memory.areas, index, runner)
+
     if holder == landmark { return none }
     runner = holder
     steps += 1
@@ -156,6 +161,10 @@ fn Core.recycle_ended(edit self) {
 
 fn Core.run_task(edit self, index: Size, budget: Size) -> Size {
   proved require @is_sound() and index < @tasks.size and @tasks[index].state is not :waiting(_)
+
+  // While a task is unfinished, no task of lower priority runs, except on a turn that's lent to it.
+  proved require @may_run(index)
+
   claim @is_sound()
   claim @now == old @now + result and result <= budget
   claim @next_check == old @next_check or @next_check >= @now
