@@ -27,3 +27,34 @@ spec fn Core.may_run(self, index: Size) -> Bool {
     and @rounds[@top].turns.items().first() is some(owner)
     and lends_to(@tasks, @memory.areas, owner, index)
 }
+
+// Whether a task's urgency is the top priority. So it has that priority, or is in any group that
+// has each lower task that's waited for by a member or by a task of the top priority.
+spec fn is_most_urgent(tasks: [Task], areas: [Area], top: Int, index: Size) -> Bool {
+  every group: Set<Size> {
+    if passes_urgency(tasks, areas, top, group) { is_top_or_in(tasks, top, group, index) }
+  }
+}
+
+spec fn passes_urgency(tasks: [Task], areas: [Area], top: Int, group: Set<Size>) -> Bool {
+  every waiter: Size {
+    every holder: Size {
+      if waits_on(tasks, areas, waiter, holder) and is_top_or_in(tasks, top, group, waiter) {
+        is_top_or_in(tasks, top, group, holder)
+      }
+    }
+  }
+}
+
+spec fn is_top_or_in(tasks: [Task], top: Int, group: Set<Size>, index: Size) -> Bool {
+  group.has(index) or (index < tasks.size and tasks[index].priority == top)
+}
+
+// Whether each lock that has a waiter is paused just if its holder is less urgent than the top.
+spec fn pauses_are_right(tasks: [Task], areas: [Area], top: Int) -> Bool {
+  every area in areas {
+    if area.lock.has_waiter() and area.lock.holder is some(holder) {
+      area.lock.is_paused == not is_most_urgent(tasks, areas, top, holder)
+    }
+  }
+}
