@@ -139,6 +139,8 @@ type Core {
   // Whether a task may have become, or stopped being, as urgent as the top priority since the locks
   // were last paused and resumed.
   has_urgency_changed: Bool = false,
+  // For proofs, how things stood then.
+  last_look: ProofOnly<Look> = proof_only(Look { tasks: [], areas: [] }),
   // For proofs, the first region that evict_hogs has yet to look at, while it's running.
   unchecked_from: ProofOnly<Int?> = proof_only(none),
   // The regions whose locks may have waiters and a holder that's waiting outside any add-on, and

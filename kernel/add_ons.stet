@@ -265,6 +265,26 @@ fn Core.roll_back(edit self, index: Size, level: Size) {
   @memory.unpin(task.held, transaction.undo_mark)
   task.transactions.truncate(level)
   @roll_back_blocks(index, transaction)
+  spec before = old @memory
+  prove @tasks[index].undo.entries == was.undo.entries[..undone.undo_mark]
+  prove every block in 1..=before.heap.blocks {
+    if @memory.heap.home(block) != before.heap.home(block) {
+      @memory.words[before.heap.header(block)] == heap.unused
+        and before.is_locked_by(index, before.heap.header(block))
+        and every entry in @tasks[index].undo.entries {
+          before.heap.block_at(entry.address) != block
+        }
+    }
+  }
+
+  prove every one in @tasks {
+    every entry in one.undo.entries {
+      @memory.region_at(entry.address) == before.region_at(entry.address)
+    }
+  }
+
+  prove every at, one in @tasks { one.log_is_right(at, @memory) }
+  prove @memory.is_laid_out()
   prove locks_are_right(@tasks, @memory.areas)
   prove calls_are_right(@tasks, @add_ons)
   prove logs_are_right(@tasks, @memory)

@@ -138,6 +138,7 @@ pub fn Lock.charge(edit self, add_on: Size, began: Int, now: Int) {
 // Stops its counts. An add-on that's running under the lock has to be charged first.
 pub fn Lock.pause(edit self, now: Int) {
   proved require not @is_paused and @charged_until <= now
+  claim @is_paused and every add_on: Size { @time_left(add_on) == (old self).time_left(add_on) }
 
   @is_paused = true
   @charged_until = now
@@ -145,6 +146,10 @@ pub fn Lock.pause(edit self, now: Int) {
 
 pub fn Lock.resume(edit self, now: Int) {
   proved require @is_paused and 0 <= @contended_since and @charged_until <= now
+
+  // The counts keep what they had, and the pause can't be charged later.
+  claim every add_on: Size { @time_left(add_on) == (old self).time_left(add_on) }
+  claim not @is_paused and @charged_until == now
 
   @is_paused = false
   @stood_still = proof_only(@stood_still + (now - @charged_until))

@@ -77,6 +77,11 @@ fn Core.run_slice(edit self, limit: Size) -> Size {
   claim @no_deadline_is_due() and none_delays_the_overdue(@tasks, @memory.areas, @now)
 
   if @has_urgency_changed { @update_pauses() }
+
+  // No lock's time runs while its holder is less urgent than another task, and every other lock's
+  // does.
+  prove pauses_are_right(@tasks, @memory.areas, @top) by { @last_look_is_enough() }
+
   owner = @round().turns[0]
   until = min(@next_check, @next_deadline())
   budget = @within_stall_limits(min(min(limit, @round().turn_left), until - @now))

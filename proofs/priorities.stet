@@ -15,7 +15,6 @@ spec fn Core.only_paused(self, before: Core) -> Bool {
     ..before,
     memory: Memory { ..before.memory, areas: @memory.areas },
     next_check: @next_check,
-    has_urgency_changed: @has_urgency_changed,
   })
     and @memory.areas.size == before.memory.areas.size
     and every region, area in @memory.areas {
@@ -37,28 +36,62 @@ spec fn Core.is_boosted_from(self, regions: [Size], group: Set<Size>, except: Si
   }
 }
 
-// Urgency only depends on who waits for the tasks below the top priority.
-proof fn urgency_is_kept(
-  tasks: [Task],
-  areas: [Area],
-  new_tasks: [Task],
-  new_areas: [Area],
-  top: Int,
-) {
-  require new_tasks.size == tasks.size
-    and every index, task in tasks { new_tasks[index].priority == task.priority }
-  require every waiter: Size {
-    every holder: Size {
-      waits_on(tasks, areas, waiter, holder) == waits_on(new_tasks, new_areas, waiter, holder)
-        or (holder < tasks.size and tasks[holder].priority == top)
+spec data Look { tasks: List<Task>, areas: List<Area> }
+
+// Whether the pauses are right for the waits that there were at the last look, and the waits for
+// tasks below the top priority are still the same.
+spec fn still_holds(look: Look, tasks: [Task], areas: [Area], top: Int) -> Bool {
+  (every index: Size {
+    low_wait(tasks, areas, top, index) == low_wait(look.tasks, look.areas, top, index)
+  })
+    and every area in areas {
+      if area.lock.has_waiter() and area.lock.holder is some(holder) and holder < tasks.size {
+        area.lock.is_paused
+          == (tasks[holder].priority != top
+            and not is_most_urgent(look.tasks, look.areas, top, holder))
+      }
     }
-  }
+}
 
-  claim every index: Size {
-    is_most_urgent(tasks, areas, top, index) == is_most_urgent(new_tasks, new_areas, top, index)
-  }
+// If a task is waiting for one that's below the top priority, that holder, and its own priority.
+spec fn low_wait(tasks: [Task], areas: [Area], top: Int, index: Size) -> (Size, Priority)? {
+  task = try tasks.get(index)
+  :waiting(region) = task.state else return none
+  holder = try (try areas.get(region)).lock.holder
+  if holder < tasks.size and tasks[holder].priority == top { none } else { (holder, task.priority) }
+}
 
+// Those waits are all that urgency depends on.
+proof fn Core.last_look_is_enough(self) {
+  require queues_are_right(@tasks, @memory.areas) and locks_are_recorded(@tasks, @memory.areas)
+  require still_holds(@last_look, @tasks, @memory.areas, @top)
+  claim pauses_are_right(@tasks, @memory.areas, @top)
+
+  look = @last_look
   prove every group: Set<Size> {
-    passes_urgency(tasks, areas, top, group) == passes_urgency(new_tasks, new_areas, top, group)
+    passes_urgency(@tasks, @memory.areas, @top, group)
+      == passes_urgency(look.tasks, look.areas, @top, group)
+  } by {
+    low_waits_decide(@tasks, @memory.areas, @top, group)
+    low_waits_decide(look.tasks, look.areas, @top, group)
+  }
+
+  prove every region, area in @memory.areas {
+    if area.lock.queue().first() is some(first)
+        and area.lock.holder is some(holder)
+        and @tasks[holder].priority != @top {
+      low_wait(look.tasks, look.areas, @top, first) is some((was, _)) and was == holder
+    }
+  } by {
+    @first_is_waiting(region)
+  }
+}
+
+proof fn low_waits_decide(tasks: [Task], areas: [Area], top: Int, group: Set<Size>) {
+  claim passes_urgency(tasks, areas, top, group) == every index: Size {
+    if low_wait(tasks, areas, top, index) is some((holder, priority))
+        and (priority == top or group.has(index)) {
+      group.has(holder)
+    }
   }
 }

@@ -31,6 +31,7 @@ spec fn Core.may_run(self, index: Size) -> Bool {
 // Whether a task's urgency is the top priority. So it has that priority, or is in any group that
 // has each lower task that's waited for by a member or by a task of the top priority.
 spec fn is_most_urgent(tasks: [Task], areas: [Area], top: Int, index: Size) -> Bool {
+  opaque
   every group: Set<Size> {
     if passes_urgency(tasks, areas, top, group) { is_top_or_in(tasks, top, group, index) }
   }
