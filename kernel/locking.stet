@@ -102,8 +102,16 @@ fn Core.release(edit self, index: Size, position: Size) {
   claim @tasks[index].held.size == was.held.size - 1
   claim was.held[..position].is_prefix_of(@tasks[index].held)
 
-  region = @tasks[index].held.swap_remove(position)
+  // The most urgent waiter gets it, and among equals the one that came first.
+  spec queue = (old @memory).areas[was.held[position]].lock.queue()
+  claim queue.size == 0 or any place, next in queue {
+    holds(@memory.areas, next, was.held[position]) and (old self).is_first_most_urgent(queue, place)
+  }
+
+  region = @tasks[index].held[position]
+  proof @first_has_top_priority()
   place = @most_urgent(@memory.areas[region].lock)
+  _ = @tasks[index].held.swap_remove(position)
   if @memory.areas[region].lock.has_waiter() { @note_waiters_changed(region) }
   if @memory.areas[region].lock.release(place, @now) is some(next) {
     @tasks[next].receive_lock(region)

@@ -95,3 +95,38 @@ proof fn low_waits_decide(tasks: [Task], areas: [Area], top: Int, group: Set<Siz
     }
   }
 }
+
+// The part of is_sound that a search among waiters needs.
+spec fn Core.can_trace_waits(self) -> Bool {
+  queues_are_right(@tasks, @memory.areas)
+    and locks_are_recorded(@tasks, @memory.areas)
+    and every task in @tasks { task.state is :ended or task.priority <= @top }
+}
+
+spec fn Core.is_behind(self, waiter: Size, index: Size) -> Bool {
+  waiter < @tasks.size
+    and @tasks[waiter].state is :waiting(_)
+    and lends_to(@tasks, @memory.areas, waiter, index)
+}
+
+// A group that has each task that waits for a member has all that lend to one.
+proof fn lenders_are_among(tasks: [Task], areas: [Area], members: [Size], index: Size) {
+  require locks_are_recorded(tasks, areas)
+
+  spec is_closed = every member in members {
+    every waiter: Size {
+      if waits_on(tasks, areas, waiter, member) { members.has(waiter) }
+    }
+  }
+
+  claim if is_closed and members.has(index) {
+    every lender in 0..tasks.size {
+      if lends_to(tasks, areas, lender, index) { members.has(lender) }
+    }
+  }
+
+  others = range_list(0, tasks.size).filter(task => not members.has(task))
+  prove every task: Size {
+    others.has(task) == (task < tasks.size and not members.has(task))
+  }
+}

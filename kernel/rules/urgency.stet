@@ -9,7 +9,7 @@ spec fn waits_on(tasks: [Task], areas: [Area], waiter: Size, holder: Size) -> Bo
 // Whether a task is the lender, or one that it waits for through any chain. So it's in any group
 // that has the lender, and has each task that a member waits for.
 spec fn lends_to(tasks: [Task], areas: [Area], lender: Size, index: Size) -> Bool {
-  every group: Set<Size> {
+  every group: List<Size> {
     is_closed = every waiter: Size {
       every holder: Size {
         if group.has(waiter) and waits_on(tasks, areas, waiter, holder) { group.has(holder) }
@@ -57,5 +57,33 @@ spec fn pauses_are_right(tasks: [Task], areas: [Area], top: Int) -> Bool {
     if area.lock.has_waiter() and area.lock.holder is some(holder) {
       area.lock.is_paused == not is_most_urgent(tasks, areas, top, holder)
     }
+  }
+}
+
+// Whether a task, or one that waits for it through any chain, has this priority.
+spec fn Core.has_urgency(self, index: Size, priority: Int) -> Bool {
+  any lender, task in @tasks {
+    task.priority == priority and lends_to(@tasks, @memory.areas, lender, index)
+  }
+}
+
+// Whether they all have a lower priority than this.
+spec fn Core.is_less_urgent(self, index: Size, priority: Int) -> Bool {
+  every lender, task in @tasks {
+    if task.state is not :ended and lends_to(@tasks, @memory.areas, lender, index) {
+      task.priority < priority
+    }
+  }
+}
+
+// Whether the task at this place in a queue is more urgent than those before it, and no less than
+// the rest.
+spec fn Core.is_first_most_urgent(self, queue: [Size], place: Int) -> Bool {
+  any urgency: Priority { @ranks_first(queue, place, urgency) }
+}
+
+spec fn Core.ranks_first(self, queue: [Size], place: Int, urgency: Int) -> Bool {
+  0 <= place < queue.size and @has_urgency(queue[place], urgency) and every at, waiter in queue {
+    @is_less_urgent(waiter, if at < place { urgency } else { urgency + 1 })
   }
 }
