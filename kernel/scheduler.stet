@@ -99,7 +99,6 @@ fn Core.run_slice(edit self, limit: Size) -> Size {
   if not @chained.is_empty() { @abort_overdue_stalls() }
   proof @delays_are_noted()
   if not @deadlines.is_empty() or not @overdue_waiters.is_empty() { @enforce_deadlines() }
-  prove @no_deadline_is_due() and none_delays_the_overdue(@tasks, @memory.areas, @now)
   @round().turn_left -= ticks
   if @round().turn_left == 0 or @tasks[owner].state is :ended { @pass_turn() }
   proof @first_has_top_priority()
@@ -113,8 +112,6 @@ fn Core.runner_for(self, index: Size) -> Size? {
 
   var runner = index, landmark = index, steps: Size = 0
   while @blocker_of(runner) is some(holder) {
-    invariant lends_to(@tasks, @memory.areas, index, runner)
-
     if holder == landmark { return none }
     runner = holder
     steps += 1

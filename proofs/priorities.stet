@@ -71,9 +71,6 @@ proof fn Core.last_look_is_enough(self) {
   prove every group: Set<Size> {
     passes_urgency(@tasks, @memory.areas, @top, group)
       == passes_urgency(look.tasks, look.areas, @top, group)
-  } by {
-    low_waits_decide(@tasks, @memory.areas, @top, group)
-    low_waits_decide(look.tasks, look.areas, @top, group)
   }
 
   prove every region, area in @memory.areas {
@@ -84,15 +81,6 @@ proof fn Core.last_look_is_enough(self) {
     }
   } by {
     @first_is_waiting(region)
-  }
-}
-
-proof fn low_waits_decide(tasks: [Task], areas: [Area], top: Int, group: Set<Size>) {
-  claim passes_urgency(tasks, areas, top, group) == every index: Size {
-    if low_wait(tasks, areas, top, index) is some((holder, priority))
-        and (priority == top or group.has(index)) {
-      group.has(holder)
-    }
   }
 }
 
