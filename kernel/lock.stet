@@ -110,11 +110,7 @@ pub fn Lock.deadline(self, add_on: Size, began: Int) -> Int? {
 }
 
 // Whether an add-on has time left, and isn't using it up.
-pub fn Lock.is_on_hold(self, add_on: Size) -> Bool {
-  claim result == (@is_paused and @time_left(add_on) > 0)
-
-  @is_paused and @time_left(add_on) > 0
-}
+pub fn Lock.is_on_hold(self, add_on: Size) -> Bool { @is_paused and @time_left(add_on) > 0 }
 
 pub fn Lock.time_left(self, add_on: Size) -> Size { @unspent.get(add_on) else @time_limit }
 
