@@ -33,6 +33,43 @@ disabled: headland-turn
 ```
 demo/main.stet is a longer example. Build it with `stet build demo/main.stet -o tmp/demo`.
 
+## Steering on time
+By default, steering takes its turn like any other task. Give it a priority, so that it runs ahead of
+them, and a deadline, after which add-ons may no longer delay it. With the kernel above:
+
+```stet
+kernel.start(turn, 0)
+_ = kernel.run(5)
+kernel.start(steer, 8, priority: 1, deadline: 10)
+for event in kernel.run(100) { Console.print("{event}") }
+```
+```text
+tick 15: task 1 aborted headland-turn in turn, line 4: task 2 was overdue
+tick 17: task 2 finished with 8
+tick 18: task 1 finished with 0
+```
+- **A priority** is from 0 to 255. Only the highest that has an unfinished task gets turns. A waiting
+  task lends its turns to the lock's holder, and makes that one as *urgent* as itself, through any chain
+  of waits. A released lock goes to its most urgent waiter, or the first among equals. A lock's time
+  limit stands still while its holder is less urgent than another unfinished task.
+- **A deadline** counts every tick from the task's start. A task that's still unfinished then is
+  *overdue*. Its outermost add-on is aborted, and its later calls run built-in scripts. Whenever it waits
+  for a lock, the add-on in its way is aborted too, unless that one's task has a higher priority.
+
+A deadline is when steering gives up on add-ons, and not when it ends. These can still make it late:
+- Its own built-in script, which starts from the top once its add-on is aborted. Leave time for that.
+- Tasks of a higher priority, along with their add-ons, and the turns of tasks of the same priority.
+  Being overdue wins it no turns, so give steering the highest priority, and share that with nothing.
+- A built-in script that holds a lock that it needs, or that such a holder is waiting for. Nothing limits
+  those, and that includes the script that takes over from an aborted add-on.
+
+Two things to beware of:
+- **Low priorities can starve.** They only run on lent turns for as long as a higher one has work,
+  even if that's a stuck add-on.
+- **A stuck add-on that a deadline always cuts short is never disabled,** since it broke no limit of its
+  own, so it costs steering the whole deadline each time. To have it disabled, allow it fewer ticks than
+  it gets to run before the deadline.
+
 ## Calls
 | Call | What it does |
 |-|-|
@@ -41,7 +78,7 @@ demo/main.stet is a longer example. Build it with `stet build demo/main.stet -o 
 | `add_routine(name, script)` | Adds a routine and its built-in script, which is trusted and has no limits. |
 | `install(routine, name, script, allowance)` | Puts an add-on in front of a routine. A bad script fails with its line and the mistake. |
 | `uninstall(routine)`, `enable(routine)` | Removes its add-on, or gives a disabled one another chance. |
-| `start(routine, input)` | Starts a task, and returns its number. |
+| `start(routine, input, priority, deadline)` | Starts a task, and returns its number. By default, it has priority 0 and no deadline. |
 | `run(ticks)` | Runs the tasks in turn, for that long or until `is_idle()`, and returns what happened. |
 | `disabled_add_ons()` | Names the add-ons that are disabled. |
 | `word(region, index)`, `block_word(region, block, index)` | Reads kernel data, leaving out changes that may still be undone. |
@@ -64,9 +101,11 @@ routine, its line and a reason, and `reason.disables()` says whether that abort 
 | `:exhausted_by_callee` | No | It had no ticks left once an add-on that it called had taken the blame. |
 | `:caller_aborted` | No | An add-on that had called it was aborted. |
 | `:disabled_elsewhere` | No | An abort in another task had just disabled it, which ends all of its calls. |
+| `:overdue_task(task)` | No | That task was overdue, and the add-on was its own or was in its way. |
 
 Time is the kernel's own: one instruction is one tick, and the same calls always give the same
-events. A lock's limit counts other tasks' turns too, so leave room for those.
+events. A lock's limit counts the turns of other tasks that are as urgent as its holder, so leave room
+for those.
 
 ## Who is blamed for a spent allowance
 An add-on's ticks and changes include those of all that it calls. When it runs out, the kernel blames
@@ -119,19 +158,31 @@ These are proved of the kernel itself, for any scripts, any number of tasks and 
   leaked before they were replaced. No allocation inside an add-on leaves fewer free than the reserve,
   and a built-in script outside any add-on gets a block whenever one is free.
 - **What goes wrong isn't kept.** When the kernel deals with an add-on's fault, spent allowance or
-  overdue lock, it reports an abort for that reason, or of a callee for using up that allowance, and
+  hogged lock, it reports an abort for that reason, or of a callee for using up that allowance, and
   commits nothing.
 - **A lock's time limit only causes an abort while another task is waiting** for that lock, and once
-  its timer has run for the whole limit. The timer starts with the first waiter, and again for each
-  new holder. A lock's queue has exactly the tasks that wait for it, and is served in order.
+  its timer has run for the whole limit, not counting pauses. The timer starts with the first waiter,
+  and again for each new holder.
+- **A lock is paused exactly while its holder is less urgent than another unfinished task,** as each
+  tick begins, if it has a waiter. No add-on is charged for a pause, and each keeps the time that it
+  had left.
+- **A released lock goes to its most urgent waiter,** and among equals to the one that came first. A
+  lock's queue has exactly the tasks that wait for it.
 - **That abort comes on time.** Whenever `run` returns, no task that's inside an add-on has kept a
-  lock's queue waiting for its time limit, counted from no earlier than its outermost add-on's start.
-  That's for one call of the add-on. It's only tested that repeated calls share one limit.
+  lock's queue waiting for its time limit, counted from no earlier than its outermost add-on's start,
+  plus any time for which the lock has been paused under that holder. That's for one call of the
+  add-on. It's only tested that repeated calls share one limit.
   The one exception is the last tick of the 64-bit clock. A wait within one limit of that panics.
 - **An add-on doesn't go on blocking a lock's holder once its time is used up.** Whenever `run`
   returns, an add-on at the end of a chain of waiting built-in scripts has time left at each lock in
   the chain that another task wants. No other add-on is aborted for a chain, and none before its time
   there is used up. It's only tested that each tick of blocking is taken off that time.
+- **While a task is unfinished, none of lower priority runs,** except on a turn that's lent to it,
+  through a chain of waits, by a task of the highest unfinished priority.
+- **An overdue task is never inside an add-on, and only a higher-priority task's can be in its way,**
+  whenever `run` returns. The clock never runs past a deadline without dealing with it. A deadline
+  aborts nothing before it has passed, and then only its own task's outermost add-on, or the one in its
+  way in a task of no higher priority.
 - **`word` and `block_word` give the committed value.** A word that may still be undone stays under
   its task's lock, and an outermost add-on that returns has all of its changes committed.
 - **An abort makes an event with the add-on's name and the reason,** disables no other add-on, and
@@ -140,11 +191,11 @@ These are proved of the kernel itself, for any scripts, any number of tasks and 
   a task that isn't inside it.
 - **The kernel is idle exactly when every task has ended.** Then no lock is held, and each block is
   in the heap or in a region.
-- **`add_region` and `install` record the limits that they're given.** An add-on that's refused
-  changes nothing.
+- **`add_region`, `install` and `start` record the limits, priority and deadline that they're given.**
+  An add-on that's refused changes nothing.
 
-The main claims are on `Kernel` and `Core.abort`, in the terms that kernel/rules defines, and
-`stet prove --list-claims` prints them. "Committed" is a copy of the data that only the proofs keep.
+The main claims are on `Kernel`, `Core.abort`, `Core.release` and `Core.run_task`, in the terms that
+kernel/rules defines, and `stet prove --list-claims` prints them. "Committed" is a copy of the data that only the proofs keep.
 It takes a task's words when its outermost add-on returns, or when it writes outside any add-on.
 
 The proofs are about calls that return. The kernel's own indexes and sums are checked at run time,
@@ -152,28 +203,32 @@ and it's only tested that those checks pass and that `run` ends.
 
 ## What's only tested
 - That steering finishes in time. The proofs limit each add-on, but don't add up the waits, and say
-  nothing of fair turns or of deadlocks among built-in scripts.
+  nothing of fair turns within a priority, of what an interrupted task keeps of its turn, or of
+  deadlocks among built-in scripts.
 - What scripts compile to and compute, when they fault, that each instruction counts as one tick,
   that a load needs its lock, and that an enabled add-on is the one that runs.
 - That the interpreter's faults and refused changes all reach the code that aborts.
-- That limits stay as they were recorded, and that only `enable` revives a disabled add-on.
+- That limits, priorities and deadlines stay as they were recorded, and that only `enable` revives a disabled add-on.
 - Which of several nested add-ons is blamed, which reasons disable one, and that an add-on is charged
-  for all the time in which it's called by a lock's built-in holder or blocks it, and nothing else.
+  for all the unpaused time in which it's called by a lock's built-in holder or blocks it, and nothing
+  else.
 - The order of the aborts within a tick, that an add-on gets a block while there's one beyond the
   reserve, and that built-in scripts never wait in a cycle.
 - The rest of each event, that `run` returns them all, and what `disabled_add_ons`, `holder` and
   `free_blocks` say.
 
-The kernel is compared, on random scripts in up to five tasks, with a plain model that has no undo
+The kernel is compared, on random scripts in up to seven tasks, with a plain model that has no undo
 log. Other random tests check that aborted add-ons leave no trace, that no task's update is lost, and
 that steering gets its answer within a fixed time beside add-ons that never end, even if it takes
 several locks, makes calls and has faulty add-ons of its own. That time is generous, so examples
-check the exact ticks, with up to 260 tasks and 130 locks.
+check the exact ticks, with up to 260 tasks and 130 locks. Two more check that a busy higher priority
+only puts off what others do, and that once steering of the highest priority is overdue, it only waits
+for built-in scripts.
 
 ## Speed
-bench/main.stet times it. On one core of a server, an instruction took 1 to 3 ns, a short task whose
-add-on commits 65 ns, and one that aborts and falls back 150 ns. Making and undoing three million
-changes in one call took 0.12 s. A task's stack and undo log grow on demand and are then reused.
+bench/main.stet times it. On one core of a server, an instruction took 2 to 4 ns, a short task whose
+add-on commits 90 ns, and one that aborts and falls back 190 ns. Making and undoing three million
+changes in one call took 0.16 s. A task's stack and undo log grow on demand and are then reused.
 
 Ticks don't all take the same time. A call copies its script's variables and constants, which took
 35 µs for a script with 200,000. Each check of the time limits visits every lock that has a waiter, so
@@ -181,3 +236,11 @@ evicting 10,000 hogs of different locks took 0.4 s. Disabling an add-on visits e
 added 0.35 s to that. While built-in scripts wait in chains, each lock in them is visited at least
 once a turn, for 8 to 40 ns each. `word` searches the holder's undo log, and other steps grow with the
 length of a lock's queue, a chain of waiters or a nest of add-ons.
+
+A short task with a priority and a deadline took about 0.5 µs, beside 200 stuck add-ons. Among mixed
+priorities, releasing a lock may search all the tasks that wait for it, through any chain. So serving
+10,000 waiters of 250 priorities took 0.5 s, and unwinding a chain of 3,000 for an urgent task 1 s.
+Each lock that has a waiter is also visited, and may have its queue searched, when the highest priority
+changes or a task begins or stops waiting for a lower one. With 10,000 such locks, that added 0.6 ms to
+an urgent task. Each lock that an overdue task is waiting for is visited at least once a turn, and so
+are those waiters while an add-on is in their way.

@@ -240,7 +240,8 @@ pub fn Kernel.disabled_add_ons(self) -> List<Text> {
   })
 }
 
-// Starts a task that calls a routine. It runs during later calls of run.
+// Starts a task that calls a routine. It runs during later calls of run. If it's unfinished once
+// its deadline's ticks have passed, the add-ons that would delay it further are aborted.
 pub fn Kernel.start(
   edit self,
   routine: Routine,

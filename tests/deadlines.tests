@@ -192,3 +192,16 @@ test "an abort along a chain that a deadline's abort brings about goes before th
     "tick 35: task 3 aborted map+ in map, line 2: {blocked}",
   ]
 }
+
+test "README.md's steering, with a priority and a deadline" {
+  var (kernel, _, _) = kernel_with_wheel_and_log()
+  steering = routine(edit kernel, "steer", "lock wheel; store wheel 0 input; return input")
+  kernel.start(extended(edit kernel, "turn", "return 0", hog, Allowance { ticks: 5000 }), 0)
+  _ = kernel.run(5)
+  kernel.start(steering, 8, priority: 1, deadline: 10)
+  expect finish(edit kernel) == [
+    "tick 15: task 1 aborted turn+ in turn, line 4: task 2 was overdue",
+    "tick 17: task 2 finished with 8",
+    "tick 18: task 1 finished with 0",
+  ]
+}
