@@ -10,7 +10,7 @@ import ./scripts {
 
 const routines = 4
 
-test "add-ons that abort side by side leave no trace, even for a moment" (seed: u32) {
+fn abort_side_by_side(seed: Int) {
   var rng = random.new(seed)
   var kernel = Kernel(Settings { turn: 1 + rng.below(5), blocks: 6, block_words: 2 })
   regions = add_regions(edit kernel, [3, 8, 30])
@@ -45,15 +45,22 @@ test "add-ons that abort side by side leave no trace, even for a moment" (seed: 
   expect events.count(event => event.what == :finished(-1)) == 3 and kernel.free_blocks() == 4
   expect regions.all(region => kernel.holder(region) is none)
 
-  // Finding the heap empty is the only way for one of them to escape being disabled.
-  starved = events.count(event => {
+  // One of them only escapes being disabled if it finds the heap empty, or a callee takes the
+  // blame.
+  spared = events.count(event => {
     event.what is :aborted(abort)
       and abort.add_on.starts_with("doomed")
-      and abort.reason == :fault(:out_of_memory)
+      and abort.reason is :fault(:out_of_memory) | :exhausted_by_callee
   })
 
-  expect kernel.disabled_add_ons().count(name => name.starts_with("doomed")) == 3 - starved
+  expect kernel.disabled_add_ons().count(name => name.starts_with("doomed")) == 3 - spared
 }
+
+test "add-ons that abort side by side leave no trace, even for a moment" (seed: u32) {
+  abort_side_by_side(seed)
+}
+
+test "that holds if one of them is left no ticks by its callee" { abort_side_by_side(509_470_170) }
 
 test "no add-on can stall steering, however large its allowance" (seed: u32) {
   var rng = random.new(seed)
