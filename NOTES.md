@@ -4,7 +4,8 @@
 None.
 
 ## What must always hold
-1. An abort puts kernel data back exactly as it was, and loses nobody else's work.
+1. An abort puts kernel data back exactly as it was, and loses nobody else's work. A word that the
+   program has set is such work, so an abort never takes a word back to before it was last set.
 2. An abort releases every lock and block that the add-on acquired, including through nested calls.
 3. A change that wouldn't fit in the undo log is never made.
 4. A lock's time limit causes an abort only when another task is waiting.
@@ -20,6 +21,8 @@ None.
     way.
 13. No add-on is charged a lock's time while the lock's holder is less urgent than another unfinished
     task.
+14. Straight after the program sets a word, it reads back the value that it set.
+15. Setting a word changes no other word, and moves no lock, block or task, nor the clock.
 
 ## Other rules
 - Only the tasks of the highest priority that has an unfinished task get turns, in the order in which
@@ -90,6 +93,13 @@ None.
   - A callee that returns on its caller's last tick, or is aborted in it for some other reason, is no
     longer being called, and doesn't take the blame.
 - Each store, allocate and free is one change, even if it repeats an earlier one.
+- The program can set a region's word between runs, whoever holds the lock. That takes no tick, makes
+  no event, isn't a wait for the lock and uses no allowance. An index outside the region is refused.
+  - The value is committed at once, and replaces what unfinished add-ons have stored to that word, at
+    any depth of nesting, whether they go on to return or are aborted. Those stores still count as
+    changes, and still keep the lock held.
+  - A later store replaces it as usual, even one that was worked out from an earlier load. If that
+    store is undone, the word goes back to the value that was set.
 - A block counts against the innermost add-on that was running when it was allocated, until it's
   freed and that's committed. An add-on that's installed again starts from no blocks.
 - An allocation inside an add-on, or in anything that it calls, is treated as finding the heap empty
