@@ -94,6 +94,15 @@ BadName is Shown {
   }
 }
 
+// An index that's outside a region, which has this many words.
+pub data BadIndex { index: Int, size: Size }
+
+BadIndex is Shown {
+  fn text(self) -> Text {
+    "index {@index} is outside a region of {@size.with_noun("word", "words")}"
+  }
+}
+
 type RoutineEntry { name: Text, built_in: Size, add_on: Size? = none }
 
 pub type Kernel {
@@ -331,6 +340,16 @@ pub fn Kernel.word(self, region: Region, index: Int) -> Int? {
   area = @core.memory.areas[region.index]
   if not 0 <= index < area.size { return none }
   @committed_word(region, area.base + index)
+}
+
+// Sets a word of a region at once, whoever holds its lock, as for a sensor's reading. It replaces
+// what unfinished add-ons have stored there, and no abort undoes it.
+pub fn Kernel.set_word(edit self, region: Region, index: Int, value: Int) fails BadIndex {
+  area = @core.memory.areas[region.index]
+  if not 0 <= index < area.size { fail BadIndex { index, size: area.size } }
+  address = area.base + index
+  if area.lock.holder is some(holder) { @core.tasks[holder].undo.supersede(address, value) }
+  @core.memory.words[address] = value
 }
 
 // Like word, for a block. It's also none if the block isn't allocated in that region.

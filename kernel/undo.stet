@@ -77,6 +77,14 @@ pub fn UndoLog.roll_back(edit self, edit words: [Int], mark: Size) {
 // Makes every logged write permanent. The log keeps its memory for the next add-on.
 pub fn UndoLog.commit(edit self) { @entries.clear() }
 
+// Has any rollback of a word leave it with this value. Each of its entries takes the value, since a
+// nested add-on may roll back to any of them. They stay in the log, as they count against a limit.
+pub fn UndoLog.supersede(edit self, address: Size, value: Int) {
+  for edit entry in @entries {
+    if entry.address == address { entry.value = value }
+  }
+}
+
 // Returns what a word would hold if the whole log were rolled back.
 pub fn UndoLog.committed_value(self, words: [Int], address: Size) -> Int {
   require address < words.size
