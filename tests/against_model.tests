@@ -1,4 +1,4 @@
-import evict { Event, Kernel, Priority, Settings }
+import evict { BadIndex, Event, Kernel, Priority, Region, Settings }
 import random
 
 import ./model { AddOn, Model, Routine }
@@ -27,9 +27,26 @@ fn any_priority(edit rng: random.Rng, unfinished: Size) -> Priority {
   if rng.chance(0.05) { 255 } else { unfinished / 2 + rng.below(2) }
 }
 
+// Sets the same word in both. Some of the indexes are just outside the region.
+fn set_any_word(edit rng: random.Rng, edit kernel: Kernel, edit plain: Model, regions: [Region]) {
+  at = rng.below(regions.size)
+  index = rng.below(scripts.region_words + 2) - 1
+  value = rng.below(20) - 5
+  if plain.set_word(at, index, value) {
+    kernel.set_word(regions[at], index, value)
+  } else {
+    expect kernel.set_word(regions[at], index, value) fails BadIndex { .. }
+  }
+}
+
 // Makes the same random calls of the kernel and the model, and compares all that a user can see.
 // In a hurried run, tasks have priorities and deadlines.
-fn compare(seed: Int, is_tangled: Bool, is_hurried: Bool = false) -> List<Event> {
+fn compare(
+  seed: Int,
+  is_tangled: Bool,
+  is_hurried: Bool = false,
+  sets_words: Bool = false,
+) -> List<Event> {
   var rng = random.new(seed)
   turn = 1 + rng.below(6)
   blocks: Size = 1 + rng.below(6)
@@ -73,6 +90,10 @@ fn compare(seed: Int, is_tangled: Bool, is_hurried: Bool = false) -> List<Event>
       }
     }
 
+    while sets_words and rng.chance(0.7) {
+      set_any_word(edit rng, edit kernel, edit plain, regions)
+    }
+
     ticks = rng.below(8)
     events = kernel.run(ticks)
     for _ in 0..ticks { plain.tick() }
@@ -103,6 +124,10 @@ test "they agree on scripts that nest deeply and wait in chains" (seed: u32) {
 
 test "they agree on tasks with priorities and deadlines" (seed: u32, is_tangled: Bool) {
   _ = compare(seed, is_tangled, is_hurried: true)
+}
+
+test "they agree when the program sets words" (seed: u32, is_tangled: Bool, is_hurried: Bool) {
+  _ = compare(seed, is_tangled, is_hurried, sets_words: true)
 }
 
 test "those comparisons reach every kind of abort" {

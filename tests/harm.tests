@@ -217,6 +217,60 @@ test "no task's work is lost when it shares data with add-ons that abort" (seed:
   expect kernel.word(total, 0) == 0x1111_1111
 }
 
+test "no abort loses a reading, or shows a script an older value in its place" (seed: u32) {
+  var rng = random.new(seed), kernel = Kernel(Settings { turn: 1 + rng.below(4) })
+  gps = kernel.add_region("gps", [0], time_limit: 1 + rng.below(30))
+  read = "lock gps; x = load gps 0; return x"
+
+  // Each add-on spoils the word, may call an earlier one, and never returns.
+  for i in 0..6 {
+    added = routine(edit kernel, "read{i}", read)
+    ending = rng.choice(["x = 1 / 0", "spin:\ngoto spin"]) else panic("there are two")
+    spoil = "lock gps\nstore gps 0 -1\nx = call read{rng.below(i + 1)} 0\nstore gps 0 -2"
+    kernel.install(added, "spoil{i}", "{spoil}\n{ending}", Allowance { ticks: 1 + rng.below(30) })
+    kernel.start(added, 0, priority: rng.below(2), deadline: rng.below(100))
+  }
+
+  // The readings rise. A task holds the lock from its load to its end, so it can't have loaded
+  // before the last task ended.
+  var reading = 0, oldest = 0
+  for _ in 0..1000 {
+    if rng.chance(0.3) {
+      reading += 1
+      kernel.set_word(gps, 0, reading)
+    }
+
+    for event in kernel.run(1) {
+      :finished(seen) = event.what else continue
+      expect oldest <= seen <= reading
+      oldest = reading
+    }
+
+    expect kernel.word(gps, 0) == reading
+  }
+
+  expect kernel.is_idle()
+}
+
+test "a reading outlasts the stores of nested add-ons, whichever of them abort" (seed: u32) {
+  var rng = random.new(seed), kernel = Kernel()
+  gps = kernel.add_region("gps", [0], time_limit: 20)
+  read = "lock gps; x = load gps 0; return x"
+  var outermost = routine(edit kernel, "level0", padded("", 50))
+  for i in 1..=1 + rng.below(6) {
+    outermost = routine(edit kernel, "level{i}", read)
+    stores = "store gps 0 -{i}\n".repeat(rng.below(3))
+    ending = if rng.chance(0.5) { "x = 1 / 0" } else { "x = load gps 0\nreturn x" }
+    kernel.install(outermost, "nested{i}", "lock gps\n{stores}x = call level{i - 1} 0\n{ending}")
+  }
+
+  // By then they've all made their stores, and the innermost routine has yet to return.
+  kernel.start(outermost, 0)
+  expect kernel.run(30).is_empty()
+  kernel.set_word(gps, 0, 42)
+  expect kernel.run(1000).last()?.what == :finished(42) and kernel.word(gps, 0) == 42
+}
+
 // Each capital letter stands for a word of that kind.
 const statements: List<Text> = [
   "X = V", "X = V + V", "X = V - V", "X = V * V", "X = V / V", "X = V % V", "if V <= V goto top",

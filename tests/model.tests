@@ -75,6 +75,22 @@ pub fn Model.start(edit self, routine: Size, input: Int, priority: Priority, dea
   @tasks.push(Task { first_call: (routine, input), priority, time_left: deadline })
 }
 
+// Returns false if it's refused. Earlier drafts of that word are still changes, but whoever reads
+// or applies one gets the new value.
+pub fn Model.set_word(edit self, region: Size, index: Int, value: Int) -> Bool {
+  if not 0 <= index < region_words { return false }
+  @cells[:word(region, index)] = value
+  for edit task in @tasks {
+    for edit call in task.calls {
+      for edit draft in call.drafts {
+        if draft.cell == :word(region, index) { draft.value = value }
+      }
+    }
+  }
+
+  true
+}
+
 pub fn Model.tick(edit self) {
   top = @turns.map(task => @tasks[task].priority).max() else return
   owner = @turns.first_where(task => @tasks[task].priority == top) else panic("some task has it")
