@@ -345,11 +345,39 @@ pub fn Kernel.word(self, region: Region, index: Int) -> Int? {
 // Sets a word of a region at once, whoever holds its lock, as for a sensor's reading. It replaces
 // what unfinished add-ons have stored there, and no abort undoes it.
 pub fn Kernel.set_word(edit self, region: Region, index: Int, value: Int) fails BadIndex {
+  spec place = (old @core).memory.areas[region.index]
+  claim fails == not 0 <= index < place.size
+  claim if fails { identical(self, old self) }
+
+  // It reads back as it was set, and every other word reads as it did.
+  claim if succeeds { @word(region, index) == value }
+  claim every other: Region {
+    every at: Int {
+      if other.index < @core.memory.areas.size and (other.index != region.index or at != index) {
+        @word(other, at) == (old self).word(other, at)
+      }
+    }
+  }
+
+  claim every other: Region {
+    every block: Int {
+      every at: Int {
+        if other.index < @core.memory.areas.size {
+          @block_word(other, block, at) == (old self).block_word(other, block, at)
+        }
+      }
+    }
+  }
+
+  // Scripts see the same, and no lock, block, task or event is touched, nor the clock.
+  claim if succeeds { @core.has_only_set(old @core, place.base + index, value) }
+  claim @now == old @now
+
   area = @core.memory.areas[region.index]
   if not 0 <= index < area.size { fail BadIndex { index, size: area.size } }
   address = area.base + index
-  if area.lock.holder is some(holder) { @core.tasks[holder].undo.supersede(address, value) }
-  @core.memory.words[address] = value
+  @core.set_word(region.index, address, value)
+  proof @core.has_same_chains(old @core, address, value)
 }
 
 // Like word, for a block. It's also none if the block isn't allocated in that region.

@@ -33,7 +33,8 @@ type Transaction {
   freed_mark: Size,
   ticks: Quota,
   changes: Quota,
-  // For proofs, what there was when it began: kernel data, and its task's ticks and locks.
+  // For proofs, what there was when it began: kernel data, and its task's ticks and locks. A word
+  // that the program has set since, under one of the task's locks, has the value that was set.
   words_before: ProofOnly<List<Int>>,
   ticks_before: ProofOnly<Int>,
   held_before: ProofOnly<List<u32>>,
@@ -102,6 +103,29 @@ fn Core.commit(edit self, index: Size) {
     @memory.unpin(@tasks[index].held, 0)
     @commit_blocks(index)
   }
+}
+
+// Sets a word from outside any task. That's committed at once, so no rollback may undo it.
+fn Core.set_word(edit self, region: u32, address: Size, value: Int) {
+  proved require @is_sound() and region < @memory.areas.size
+  proved require 0 <= address - @memory.areas[region].base < @memory.areas[region].size
+  claim @is_sound() and @has_only_set(old self, address, value)
+
+  @memory.words[address] = value
+  @committed = proof_only(@committed.with_item_at(address, value))
+  if @memory.areas[region].lock.holder is some(holder) {
+    @tasks[holder].undo.supersede(address, value)
+    @tasks[holder].note_set(address, value)
+    proof @tasks[holder].undo.keeps_set_word((old @tasks)[holder].undo, address, value)
+  }
+
+  prove locks_are_right(@tasks, @memory.areas)
+  prove calls_are_right(@tasks, @add_ons)
+  prove logs_are_right(@tasks, @memory)
+  prove blocks_are_right(@tasks, @memory)
+  prove logs_lead_to(@committed, @tasks, @memory)
+  prove every one in @tasks { one.keeps_callers_work(@memory.words) }
+  prove @timers_are_right()
 }
 
 // Aborts one call of an add-on, and disables the add-on if that was its own doing.

@@ -50,3 +50,43 @@ proof fn Core.stalls_are_watched(self) {
   require chains_are_watched(@tasks, @memory.areas, @chained)
   claim if @chained.is_empty() { none_outstays(@tasks, @memory.areas) }
 }
+
+// Setting a word leaves every chain, and who answers for its last lock, as it was.
+proof fn Core.has_same_chains(self, before: Core, address: Size, value: Int) {
+  require @has_only_set(before, address, value)
+  require none_outstays(before.tasks, before.memory.areas)
+  claim none_outstays(@tasks, @memory.areas)
+
+  prove every from: Int {
+    every to: Int {
+      links(@tasks, @memory.areas, from, to) == links(before.tasks, before.memory.areas, from, to)
+    }
+  }
+
+  prove every path: List<u32> {
+    is_chain(@tasks, @memory.areas, path) == is_chain(before.tasks, before.memory.areas, path)
+  }
+
+  prove every index, task in @tasks {
+    every level: Size {
+      every region: u32 {
+        if task.answers_for(level, region) {
+          before.tasks[index].answers_for(level, region)
+            and task.transactions[level].add_on == before.tasks[index].transactions[level].add_on
+        }
+      }
+    }
+  }
+
+  prove every first: u32 {
+    every last: u32 {
+      every index: Size {
+        every level: Size {
+          if is_in_the_way(@tasks, @memory.areas, first, last, index, level) {
+            is_in_the_way(before.tasks, before.memory.areas, first, last, index, level)
+          }
+        }
+      }
+    }
+  }
+}
