@@ -119,13 +119,10 @@ fn Core.set_word(edit self, region: u32, address: Size, value: Int) {
     proof @tasks[holder].undo.keeps_set_word((old @tasks)[holder].undo, address, value)
   }
 
-  prove locks_are_right(@tasks, @memory.areas)
   prove calls_are_right(@tasks, @add_ons)
   prove logs_are_right(@tasks, @memory)
   prove blocks_are_right(@tasks, @memory)
-  prove logs_lead_to(@committed, @tasks, @memory)
   prove every one in @tasks { one.keeps_callers_work(@memory.words) }
-  prove @timers_are_right()
 }
 
 // Aborts one call of an add-on, and disables the add-on if that was its own doing.

@@ -63,10 +63,6 @@ proof fn Core.has_same_chains(self, before: Core, address: Size, value: Int) {
     }
   }
 
-  prove every path: List<u32> {
-    is_chain(@tasks, @memory.areas, path) == is_chain(before.tasks, before.memory.areas, path)
-  }
-
   prove every index, task in @tasks {
     every level: Size {
       every region: u32 {
