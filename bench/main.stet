@@ -137,6 +137,22 @@ fn queue(label: Str, size: Size, priorities: Size, deadline: Int?) {
   })
 }
 
+// An add-on holds the lock, and has stored to the same word this many times.
+fn readings(stores: Size, times: Int) {
+  var kernel = Kernel(Settings { turn: 1000 })
+  gps = kernel.add_region("gps", [0], time_limit: 100)
+  faulty = "lock gps\n{repeated("store gps 0 -1")}\nx = 1 / 0"
+  kernel.start(extended(edit kernel, "spoil", "", faulty), stores)
+  _ = kernel.run(1 + 3 * stores)
+  timed("a reading, over {stores.with_commas()} logged stores", times, () => {
+    for reading in 1..=times {
+      kernel.set_word(gps, 0, reading) catch _ { return false }
+    }
+
+    kernel.run(100).size == 2 and kernel.word(gps, 0) == times
+  })
+}
+
 fn main() {
   instructions(turn: 10)
   instructions(turn: 1000)
@@ -150,4 +166,6 @@ fn main() {
   urgent_steering()
   queue("a queued task, all of them falling overdue", 200_000, priorities: 1, deadline: 200_010)
   queue("a queued task, among 250 priorities", 10_000, priorities: 250, deadline: none)
+  readings(stores: 64, times: 10_000_000)
+  readings(stores: 3_000_000, times: 100)
 }
