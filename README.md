@@ -70,6 +70,33 @@ Two things to beware of:
   own, so it costs steering the whole deadline each time. To have it disabled, allow it fewer ticks than
   it gets to run before the deadline.
 
+## Handing in a reading
+Between runs, the program can set a word of a region itself. That works at once, even if a task holds
+the lock. It takes no tick, doesn't count as waiting, and uses none of any add-on's allowance.
+
+```stet
+var kernel = Kernel()
+gps = kernel.add_region("gps", [0, 0, 0], time_limit: 20)
+watch = kernel.add_routine("watch", "return 0")
+first_fix = "lock gps\nagain:\nx = load gps 0\nif x == 0 goto again\nreturn x"
+kernel.install(watch, "first-fix", first_fix)
+
+kernel.start(watch, 0)
+_ = kernel.run(101)
+kernel.set_word(gps, 0, 9) catch e { Console.print("refused: {e}") }
+for event in kernel.run(100) { Console.print("{event}") }
+```
+```text
+tick 104: task 1 finished with 9
+```
+- **A script that loads a word twice under one lock may now see two values.** Likewise, two words that
+  it loads may come from different readings. If it needs a steady value, it should load it once.
+- **No abort undoes a reading.** It replaces whatever an unfinished add-on has stored to that word,
+  whether that add-on goes on to return or is aborted.
+- **A later store replaces a reading,** even one that the script worked out from an earlier load. If
+  that store is undone, the reading comes back. To lose none, keep readings in words that scripts only
+  load.
+
 ## Calls
 | Call | What it does |
 |-|-|
@@ -82,6 +109,7 @@ Two things to beware of:
 | `run(ticks)` | Runs the tasks in turn, for that long or until `is_idle()`, and returns what happened. |
 | `disabled_add_ons()` | Names the add-ons that are disabled. |
 | `word(region, index)`, `block_word(region, block, index)` | Reads kernel data, leaving out changes that may still be undone. |
+| `set_word(region, index, value)` | Sets a region's word at once, whoever has the lock. An index outside the region fails with `BadIndex`, and changes nothing. Words of blocks can't be set. |
 | `holder(region)`, `free_blocks()`, `now` | Show who has a lock, what's left of the heap (with the reserve), and the clock. |
 
 Each event has a time, a task, and what happened: `:finished(result)`, `:aborted(abort)`, or
@@ -144,9 +172,9 @@ what an add-on computes: one that returns within its limits has its changes kept
 ## What's proved
 These are proved of the kernel itself, for any scripts, any number of tasks and any order of calls.
 - **An abort restores kernel data exactly.** Each word under the task's locks goes back to its last
-  committed value or, if a calling add-on had changed it, to what it was when this add-on began. No
-  other word changes, and nothing committed is lost. Only the blanking of a new block isn't undone,
-  since nobody can read a free one.
+  committed value or, if a calling add-on had changed it, to what it was when this add-on began. If the
+  program has set it since, it goes back to that value. No other word changes, and nothing committed
+  is lost. Only the blanking of a new block isn't undone, since nobody can read a free one.
 - **An abort releases what was acquired,** including through nested calls. The task is left with just
   the locks that it had when the add-on began, and waits for none. Every block that was allocated
   since is back in the heap. No other task loses a lock, and no other block moves.
@@ -185,6 +213,10 @@ These are proved of the kernel itself, for any scripts, any number of tasks and 
   way in a task of no higher priority.
 - **`word` and `block_word` give the committed value.** A word that may still be undone stays under
   its task's lock, and an outermost add-on that returns has all of its changes committed.
+- **A word that the program sets reads back as set,** and the data that scripts load from has that
+  value too. No other word changes, no lock, block or task moves, nor the clock, and there's no event
+  and no use of an allowance. It's refused exactly when the index is outside the region, and then
+  nothing changes.
 - **An abort makes an event with the add-on's name and the reason,** disables no other add-on, and
   starts the built-in script with the call's input.
 - **A disabled add-on isn't running in any task,** and is never started. Disabling it costs no call in
@@ -196,7 +228,8 @@ These are proved of the kernel itself, for any scripts, any number of tasks and 
 
 The main claims are on `Kernel`, `Core.abort`, `Core.release` and `Core.run_task`, in the terms that
 kernel/rules defines, and `stet prove --list-claims` prints them. "Committed" is a copy of the data that only the proofs keep.
-It takes a task's words when its outermost add-on returns, or when it writes outside any add-on.
+It takes a task's words when its outermost add-on returns, or when it writes outside any add-on, and
+each word that the program sets.
 
 The proofs are about calls that return. The kernel's own indexes and sums are checked at run time,
 and it's only tested that those checks pass and that `run` ends.
@@ -223,7 +256,7 @@ that steering gets its answer within a fixed time beside add-ons that never end,
 several locks, makes calls and has faulty add-ons of its own. That time is generous, so examples
 check the exact ticks, with up to 260 tasks and 130 locks. Two more check that a busy higher priority
 only puts off what others do, and that once steering of the highest priority is overdue, it only waits
-for built-in scripts.
+for built-in scripts. Others set words while add-ons nest and abort, and check that no reading is lost.
 
 ## Speed
 bench/main.stet times it. On one core of a server, an instruction took 2 to 4 ns, a short task whose
@@ -236,6 +269,9 @@ evicting 10,000 hogs of different locks took 0.4 s. Disabling an add-on visits e
 added 0.35 s to that. While built-in scripts wait in chains, each lock in them is visited at least
 once a turn, for 8 to 40 ns each. `word` searches the holder's undo log, and other steps grow with the
 length of a lock's queue, a chain of waiters or a nest of add-ons.
+
+`set_word` searches the whole undo log of the lock's holder, which took 22 ns for 64 changes and 7 ms
+for three million.
 
 A short task with a priority and a deadline took about 0.5 µs, beside 200 stuck add-ons. Among mixed
 priorities, releasing a lock may search all the tasks that wait for it, through any chain. So serving
