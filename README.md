@@ -58,8 +58,9 @@ tick 18: task 1 finished with 0
 
 A deadline is when steering gives up on add-ons, and not when it ends. These can still make it late:
 - Its own built-in script, which starts from the top once its add-on is aborted. Leave time for that.
-- Tasks of a higher priority, along with their add-ons, and the turns of tasks of the same priority.
-  Being overdue wins it no turns, so give steering the highest priority, and share that with nothing.
+- Tasks of a higher priority, along with their add-ons and any add-on that they're waiting for, and the
+  turns of tasks of the same priority. Being overdue wins it no turns, so give steering the highest
+  priority, and share that with nothing.
 - A built-in script that holds a lock that it needs, or that such a holder is waiting for. Nothing limits
   those, and that includes the script that takes over from an aborted add-on.
 
@@ -171,68 +172,77 @@ what an add-on computes: one that returns within its limits has its changes kept
 
 ## What's proved
 These are proved of the kernel itself, for any scripts, any number of tasks and any order of calls.
-- **An abort restores kernel data exactly.** Each word under the task's locks goes back to its last
-  committed value or, if a calling add-on had changed it, to what it was when this add-on began. If the
-  program has set it since, it goes back to that value. No other word changes, and nothing committed
-  is lost. Only the blanking of a new block isn't undone, since nobody can read a free one.
-- **An abort releases what was acquired,** including through nested calls. The task is left with just
-  the locks that it had when the add-on began, and waits for none. Every block that was allocated
-  since is back in the heap. No other task loses a lock, and no other block moves.
-- **A change that wouldn't fit in the undo log is never made.** Each change inside an add-on can be
-  undone, and no add-on gets past its allowance of changes or ticks, counting those of all that it
-  calls, or past its allowance of blocks. It's only aborted for an allowance that it has used up,
-  or that a caller has used up when it's past half of its own.
+A change is *committed* once it can't be undone: when the task's outermost add-on returns, or at once if
+it's made outside any add-on or by `set_word`.
+
+**Aborts**
+- **An abort restores kernel data exactly.** Each word under the task's locks goes back to its committed
+  value, or to what the add-on's callers had left in it. A word that the program has set since goes back
+  to that value. No other word changes. A new block stays blank, but nobody can read a free one.
+- **An abort releases every lock and block that the add-on acquired,** including through nested calls. Its
+  task keeps the locks that it had before, and waits for none. No other task loses a lock, and no other
+  block moves.
+- **An abort is reported, and the built-in script takes over** with the call's input. The event has the
+  add-on's name and the reason, and no other add-on is disabled.
+- **Once the kernel has noticed a fault, a spent allowance or a hogged lock, it aborts** and commits nothing.
+- **A disabled add-on isn't running in any task,** and is never started. Disabling it aborts nothing in a
+  task that isn't inside it.
+
+**Allowances**
+- **A change that wouldn't fit in the undo log is never made,** and each change inside an add-on can be
+  undone.
+- **No add-on gets past its allowance** of changes, ticks or blocks. Its changes and ticks include those
+  of all that it calls.
+- **An add-on is only aborted for an allowance that has run out.** That's either its own, or a caller's
+  if it has itself used over half of its own.
 - **Add-ons together never have more blocks than the heap less its reserve,** counting those that they
   leaked before they were replaced. No allocation inside an add-on leaves fewer free than the reserve,
   and a built-in script outside any add-on gets a block whenever one is free.
-- **What goes wrong isn't kept.** When the kernel deals with an add-on's fault, spent allowance or
-  hogged lock, it reports an abort for that reason, or of a callee for using up that allowance, and
-  commits nothing.
+
+**Locks**
 - **A lock's time limit only causes an abort while another task is waiting** for that lock, and once
   its timer has run for the whole limit, not counting pauses. The timer starts with the first waiter,
   and again for each new holder.
-- **A lock is paused exactly while its holder is less urgent than another unfinished task,** as each
-  tick begins, if it has a waiter. No add-on is charged for a pause, and each keeps the time that it
-  had left.
+- **A hog is aborted on time.** In one call, an add-on keeps a lock's queue waiting for at most the time
+  limit, plus any time for which the lock has been paused under that holder. The one exception is the last
+  tick of the 64-bit clock, and a wait within one limit of that panics.
+- **An add-on that blocks a lock's built-in holder is aborted once its time at that lock is used up,** if
+  another task wants the lock, however long the chain of waiting built-in scripts. It isn't aborted for that
+  any sooner, and no other add-on is but those that it has called.
+- **A lock that has a waiter is paused exactly while its holder is less urgent than another unfinished
+  task.** No add-on is charged for a pause, and each keeps the time that it had left.
 - **A released lock goes to its most urgent waiter,** and among equals to the one that came first. A
   lock's queue has exactly the tasks that wait for it.
-- **That abort comes on time.** Whenever `run` returns, no task that's inside an add-on has kept a
-  lock's queue waiting for its time limit, counted from no earlier than its outermost add-on's start,
-  plus any time for which the lock has been paused under that holder. That's for one call of the
-  add-on. It's only tested that repeated calls share one limit.
-  The one exception is the last tick of the 64-bit clock. A wait within one limit of that panics.
-- **An add-on doesn't go on blocking a lock's holder once its time is used up.** Whenever `run`
-  returns, an add-on at the end of a chain of waiting built-in scripts has time left at each lock in
-  the chain that another task wants. No other add-on is aborted for a chain, and none before its time
-  there is used up. It's only tested that each tick of blocking is taken off that time.
+
+**Priorities and deadlines**
 - **While a task is unfinished, none of lower priority runs,** except on a turn that's lent to it,
   through a chain of waits, by a task of the highest unfinished priority.
-- **An overdue task is never inside an add-on, and only a higher-priority task's can be in its way,**
-  whenever `run` returns. The clock never runs past a deadline without dealing with it. A deadline
-  aborts nothing before it has passed, and then only its own task's outermost add-on, or the one in its
-  way in a task of no higher priority.
+- **An overdue task is never inside an add-on.** If it's waiting, the first add-on along its chain of waits
+  can only be in a task of higher priority. That one may itself be waiting for an add-on of any priority,
+  which the deadline doesn't abort.
+- **A deadline is dealt with in its own tick, and aborts nothing sooner.** It only aborts its own task's
+  outermost add-on, or the one in its way in a task of no higher priority.
+
+**What the program sees**
 - **`word` and `block_word` give the committed value.** A word that may still be undone stays under
   its task's lock, and an outermost add-on that returns has all of its changes committed.
-- **A word that the program sets reads back as set,** and the data that scripts load from has that
-  value too. No other word changes, no lock, block or task moves, nor the clock, and there's no event
-  and no use of an allowance. It's refused exactly when the index is outside the region, and then
-  nothing changes.
-- **An abort makes an event with the add-on's name and the reason,** disables no other add-on, and
-  starts the built-in script with the call's input.
-- **A disabled add-on isn't running in any task,** and is never started. Disabling it costs no call in
-  a task that isn't inside it.
+- **A word that the program sets reads back as set,** and has that value in the data that scripts load
+  from. No other word, lock, block or task changes, nor the clock. It makes no event and uses no allowance.
+  It's refused exactly when the index is outside the region, and then nothing changes.
 - **The kernel is idle exactly when every task has ended.** Then no lock is held, and each block is
   in the heap or in a region.
 - **`add_region`, `install` and `start` record the limits, priority and deadline that they're given.**
   An add-on that's refused changes nothing.
 
-The main claims are on `Kernel`, `Core.abort`, `Core.release` and `Core.run_task`, in the terms that
-kernel/rules defines, and `stet prove --list-claims` prints them. "Committed" is a copy of the data that only the proofs keep.
-It takes a task's words when its outermost add-on returns, or when it writes outside any add-on, and
-each word that the program sets.
+Two gaps apply to many of these rules:
+- **The rules about ticks and time limits go by the kernel's own counts, and keeping those counts is only
+  tested.** That includes taking each instruction off an add-on's ticks, taking each tick of blocking off
+  its time at a lock, adding up its repeated calls under one lock, and never restarting a timer early.
+- **The proofs are about calls that return.** It's only tested that `run` runs the tasks for the ticks that
+  it's given, that it ends, and that the run-time checks of the kernel's own indexes and sums pass.
 
-The proofs are about calls that return. The kernel's own indexes and sums are checked at run time,
-and it's only tested that those checks pass and that `run` ends.
+The main claims are on `Kernel`, `Core.abort`, `Core.release` and `Core.run_task`, in the terms that
+kernel/rules defines, and `stet prove --list-claims` prints them.
 
 ## What's only tested
 - That steering finishes in time. The proofs limit each add-on, but don't add up the waits, and say
