@@ -37,6 +37,28 @@ test "with a deadline of 0, a task runs only built-in scripts, and the next task
   expect finish(edit kernel) == ["tick 3: task 2 finished with 9"]
 }
 
+test "a task that's started late runs only built-in scripts" {
+  var (kernel, _, _) = kernel_with_wheel_and_log()
+  steering = extended(edit kernel, "steer", steer, spin)
+  due = each(-1, Int.min_value())
+  kernel.start(steering, 0, priority: 1, deadline: due - kernel.now)
+  expect finish(edit kernel) == ["tick 2: task 1 finished with 7"]
+}
+
+test "a task that's started late aborts the add-on in its way as soon as it waits" {
+  var (kernel, wheel, _) = kernel_with_wheel_and_log()
+  kernel.start(extended(edit kernel, "turn", "return 0", hog), 0)
+  _ = kernel.run(5)
+  kernel.start(routine(edit kernel, "steer", steer), 0, priority: 1, deadline: 2 - kernel.now)
+  expect finish(edit kernel) == [
+    "tick 6: task 1 aborted turn+ in turn, line 4: task 2 was overdue",
+    "tick 7: task 2 finished with 7",
+    "tick 8: task 1 finished with 0",
+  ]
+
+  expect kernel.word(wheel, 0) == 0 and kernel.disabled_add_ons().is_empty()
+}
+
 test "an add-on that returns in the deadline's tick is in time" {
   (deadline, result, at, angle) = each((3, 9, 3, 45), (2, 7, 4, 0))
   var (kernel, wheel, _) = kernel_with_wheel_and_log()
