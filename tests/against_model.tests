@@ -84,7 +84,7 @@ fn compare(
       else => if plain.turns.size < (if is_hurried { 7 } else { 5 }) {
         input = rng.below(4)
         priority = if is_hurried { any_priority(edit rng, plain.turns.size) } else { 0 }
-        deadline = if is_hurried and rng.chance(0.4) { some(rng.below(30)) } else { none }
+        deadline = if is_hurried and rng.chance(0.4) { some(rng.below(33) - 3) } else { none }
         kernel.start(handles[i], input, priority, deadline)
         plain.start(i, input, priority, deadline)
       }

@@ -202,6 +202,28 @@ test "once steering is overdue, no add-on costs it a tick, whatever the limits a
   expect events.any(event => event.task == task and event.what is :finished(_))
 }
 
+test "any Int is a deadline, and one that has passed is the same as 0" (seed: u32, deadline: Int) {
+  var rng = random.new(seed)
+  var kernel = Kernel(Settings { turn: 1 + rng.below(6) })
+  _ = add_regions(edit kernel, List.filled_by(3, _ => 1 + rng.below(20)))
+  all = List.filled_by(routines, i => {
+    kernel.add_routine("routine{i}", source(tangled_script(edit rng, i, may_loop: false)))
+  })
+
+  for each in all {
+    kernel.install(each, "any", source(tangled_script(edit rng, routines, may_loop: true)))
+    kernel.start(each, 0, priority: rng.below(2))
+    _ = kernel.run(rng.below(6))
+  }
+
+  late = all[rng.below(routines)]
+  priority = rng.below(3)
+  var on_time = copy kernel
+  kernel.start(late, 0, priority, deadline)
+  on_time.start(late, 0, priority, max(deadline, 0))
+  expect finish(edit kernel) == finish(edit on_time)
+}
+
 test "no task's work is lost when it shares data with add-ons that abort" (seed: u32) {
   var rng = random.new(seed), kernel = Kernel(Settings { turn: 1 + rng.below(4) })
   total = kernel.add_region("total", [0], time_limit: 1 + rng.below(30))
