@@ -23,6 +23,7 @@ None.
     task.
 14. Straight after the program sets a word, it reads back the value that it set.
 15. Setting a word changes no other word, and moves no lock, block or task, nor the clock.
+16. A task that's started late, with a deadline below 0, behaves just as one with a deadline of 0.
 
 ## Other rules
 - Only the tasks of the highest priority that has an unfinished task get turns, in the order in which
@@ -63,8 +64,8 @@ None.
 - Only its allowance or its task's deadline stops an add-on that nobody is waiting for. So without a
   deadline, a stuck add-on of steering's own delays steering by all of its ticks.
 - A deadline counts every tick from the task's start. A task that's unfinished at the end of its
-  deadline's tick is overdue from then on, and with 0 from the start. It keeps its priority and runs to
-  its end. The aborts that it causes give its number, and don't disable.
+  deadline's tick is overdue from then on, and with 0 or less from the start. It keeps its priority and
+  runs to its end. The aborts that it causes give its number, and don't disable.
   - If it's inside add-ons, its outermost one is aborted, even one that it called in that last tick.
     Its later calls run built-in scripts, with no event.
   - When it waits for a lock, the add-on in its way is aborted. That's the one that answers for the

@@ -55,6 +55,7 @@ tick 18: task 1 finished with 0
 - **A deadline** counts every tick from the task's start. A task that's still unfinished then is
   *overdue*. Its outermost add-on is aborted, and its later calls run built-in scripts. Whenever it waits
   for a lock, the add-on in its way is aborted too, unless that one's task has a higher priority.
+  A deadline below 0 acts as 0, so `due - kernel.now` is safe to give even when it's late.
 
 A deadline is when steering gives up on add-ons, and not when it ends. These can still make it late:
 - Its own built-in script, which starts from the top once its add-on is aborted. Leave time for that.
@@ -135,6 +136,23 @@ routine, its line and a reason, and `reason.disables()` says whether that abort 
 Time is the kernel's own: one instruction is one tick, and the same calls always give the same
 events. A lock's limit counts the turns of other tasks that are as urgent as its holder, so leave room
 for those.
+
+## Ranges
+| Number | Range | Outside it |
+|-|-|-|
+| `deadline` | Any Int. Below 0 acts as 0, and one past the clock's last tick never comes. | |
+| `input`, and the value of a word | Any Int | |
+| `priority` | 0 to 255 (`Priority`) | Panics |
+| `Settings.turn`, `time_limit`, `Allowance.ticks` | 1 to 2^56 (`Ticks`) | Panics |
+| `Settings.blocks`, `block_words` and `reserve` | 0 to 2^56 (`Size`) | Panics |
+| `Allowance.changes` and `blocks`, and the `ticks` of `run` | 0 to 2^56 (`Size`) | Panics |
+| `index` | 0 to one less than the words in the region or block | Reading gives none, and `set_word` fails with `BadIndex` |
+| `block` | 1 to `Settings.blocks` | `block_word` gives none |
+
+**A panic ends the whole program,** unless it's in a request or the like, and `catch` doesn't stop it. A
+literal that's out of range doesn't compile. Test any other number first, with `Priority.of(n)`,
+`Ticks.of(n)` or `Size.of(n)`, which give none outside the range. The heap is made at once, so `Kernel()`
+also ends the program if `blocks * (block_words + 1)` words don't fit in memory.
 
 ## Who is blamed for a spent allowance
 An add-on's ticks and changes include those of all that it calls. When it runs out, the kernel blames
@@ -232,7 +250,7 @@ it's made outside any add-on or by `set_word`.
 - **The kernel is idle exactly when every task has ended.** Then no lock is held, and each block is
   in the heap or in a region.
 - **`add_region`, `install` and `start` record the limits, priority and deadline that they're given.**
-  An add-on that's refused changes nothing.
+  A deadline below 0 is recorded as 0. An add-on that's refused changes nothing.
 
 Two gaps apply to many of these rules:
 - **The rules about ticks and time limits go by the kernel's own counts, and keeping those counts is only

@@ -48,8 +48,9 @@ pub type Ticks = Size where it >= 1
 // A task only gets turns while no task of a higher priority is unfinished.
 pub type Priority = Int where 0 <= it <= 255
 
-// The ticks, from a task's start, after which add-ons may no longer delay it.
-pub type Deadline = Int where it >= 0
+// The ticks, from a task's start, after which add-ons may no longer delay it. Any number below 0
+// acts as 0, so a task may be started late.
+pub type Deadline = Int
 
 pub data Settings {
   // How long a task runs before the next one has its turn.
@@ -264,7 +265,7 @@ pub fn Kernel.start(
       and task.state == :new(routine.index, input)
       and task.priority == priority
       and if deadline is some(ticks) and @now + ticks <= Int.max_value() {
-        task.due == @now + ticks
+        task.due == @now + max(ticks, 0) and task.is_overdue == (ticks <= 0)
       } else {
         task.due is none
       }

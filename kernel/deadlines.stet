@@ -13,13 +13,13 @@ fn Core.set_deadline(edit self, index: Size, deadline: Deadline?) {
     tasks: (old @tasks).with_item_at(index, Task {
       ..was,
       due: @tasks[index].due,
-      is_overdue: deadline == 0,
+      is_overdue: deadline is some(ticks) and ticks <= 0,
     }),
     deadlines: @deadlines,
   })
 
   claim if deadline is some(ticks) and @now + ticks <= Int.max_value() {
-    @tasks[index].due == @now + ticks
+    @tasks[index].due == @now + max(ticks, 0)
   } else {
     @tasks[index].due is none
   }
@@ -28,7 +28,7 @@ fn Core.set_deadline(edit self, index: Size, deadline: Deadline?) {
   claim every key: (Int, Int, Size) {
     @deadlines.has(key)
       == ((old @deadlines).has(key)
-        or (deadline != 0
+        or (not @tasks[index].is_overdue
           and @tasks[index].due == key.0
           and Int(was.id) == key.1
           and index == key.2))
@@ -37,8 +37,8 @@ fn Core.set_deadline(edit self, index: Size, deadline: Deadline?) {
   edit task = @tasks[index]
 
   // The clock never gets to a deadline that's past its last tick.
-  task.due = if deadline is some(ticks) { @now.checked_add(ticks) } else { none }
-  task.is_overdue = deadline == 0
+  task.due = if deadline is some(ticks) { @now.checked_add(max(ticks, 0)) } else { none }
+  task.is_overdue = deadline is some(ticks) and ticks <= 0
   if not task.is_overdue and task.deadline_key(index) is some(key) { _ = @deadlines.put(key, ()) }
 }
 
