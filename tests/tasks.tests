@@ -40,6 +40,18 @@ test "a fault in a built-in script ends only its own task" {
   ]
 }
 
+test "a lone carriage return ends a comment" {
+  var kernel = Kernel()
+  kernel.start(kernel.add_routine("seven", "# hi\rreturn 7"), 0)
+  expect finish(edit kernel) == ["tick 1: task 1 finished with 7"]
+}
+
+test "a carriage return, a line feed, and the two together each count as one line" {
+  var kernel = Kernel()
+  kernel.start(kernel.add_routine("mixed", "# hi\rx = 1\r\ny = 2\nz = x / input"), 0)
+  expect finish(edit kernel) == ["tick 3: task 1 failed in mixed, line 4: it divided by zero"]
+}
+
 test "a routine that's refused leaves its name free" {
   var kernel = Kernel()
   expect kernel.add_routine("a", "x = call a 0") fails BadScript {
