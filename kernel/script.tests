@@ -1,3 +1,5 @@
+import random
+
 test "variables and constants share a frame, and labels lead to statements" {
   script = compile("""
     again:  # Count down.
@@ -31,4 +33,37 @@ test "a mistake is reported with its line" {
 test "any text is refused, or compiles to code that ends with a return" (source: Text) {
   script = compile(source) catch _ { return }
   expect script.code.last() is some(:finish(_)) and script.lines.size == script.code.size
+}
+
+const sample_lines: List<Text> = [
+  "",
+  " ",
+  "# x = 2",
+  "x = 1",
+  "x = x + input  # Add.",
+  "top:",
+  "goto top",
+  "return x",
+  "oops",
+]
+
+fn compiled(source: Str) -> (Script?, BadScript?) {
+  script = compile(source) catch refusal { return (none, refusal) }
+  (script, none)
+}
+
+test "any mix of line endings gives the same code, line numbers and mistakes" (seed: u32) {
+  var rng = random.new(seed), plain = "", mixed = ""
+  for _ in 0..rng.below(8) {
+    line = rng.choice(sample_lines) else panic("there are some")
+    ending = rng.choice(["\r", "\r\n", "\n"]) else panic("there are three")
+
+    // Straight after a carriage return, a line feed wouldn't end a line of its own.
+    if mixed.ends_with("\r") and line.is_empty() and ending == "\n" { continue }
+    plain.add("{line}\n")
+    mixed.add("{line}{ending}")
+  }
+
+  last = if rng.chance(0.5) { "return 7" } else { "" }
+  expect compiled(mixed + last) == compiled(plain + last)
 }
