@@ -24,6 +24,7 @@ None.
 14. Straight after the program sets a word, it reads back the value that it set.
 15. Setting a word changes no other word, and moves no lock, block or task, nor the clock.
 16. A task that's started late, with a deadline below 0, behaves just as one with a deadline of 0.
+17. A script means the same, with the same line numbers, whichever of the three line endings it uses.
 
 ## Other rules
 - Only the tasks of the highest priority that has an unfinished task get turns, in the order in which

@@ -171,6 +171,7 @@ That's a guess, and it picks the wrong one in these cases:
 
 ## Scripts
 A script has one statement on each line, with spaces between its words, and `#` starts a comment.
+A line ends with a line feed, a carriage return, or a carriage return and then a line feed.
 Values are 64-bit integers. Variables start at 0, apart from `input`, which is the call's argument.
 Below, any value that's read can be a number, or a variable that the script sets somewhere.
 

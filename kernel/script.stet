@@ -93,8 +93,11 @@ pub fn compile(source: Str, names: Names = Names {}) -> Script fails BadScript {
   var compiler = Compiler {}, statements = List<Statement>()
   compiler.declare_variable("input") catch _ { panic("an empty frame has room for input") }
 
+  // Str.lines doesn't split at a lone carriage return.
+  with_line_feeds = source.replace("\r\n", "\n").replace("\r", "\n")
+  lines = with_line_feeds.lines()
+
   // A jump may lead forward, so the names are collected before any statement is compiled.
-  lines = source.lines()
   for index, text in lines {
     statement = Statement { line: index + 1, words: text.cut('#').0.words().list() }
     {
