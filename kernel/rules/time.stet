@@ -9,13 +9,20 @@ spec fn Core.timers_are_right(self) -> Bool {
         and area.lock.charged_until <= @now
     })
     and (every task in @tasks { task.began_in_time(@memory.areas, @now) })
+    and watches_just_the_wanted(@memory.areas, @watched)
     and every region, area in @memory.areas {
       if area.lock.has_waiter() {
-        @watched.has(region)
-          and @gives_no_extra_time(area.lock)
+        @gives_no_extra_time(area.lock)
           and (region >= (@unchecked_from else region + 1) or @is_checked_in_time(area.lock))
       }
     }
+}
+
+// The kernel watches each lock that has a waiter. It watches no other, since that would cost time.
+spec fn watches_just_the_wanted(areas: [Area], watched: BitSet) -> Bool {
+  every region: Size {
+    watched.has(region) == (region < areas.size and areas[region].lock.has_waiter())
+  }
 }
 
 // No add-on began in the future, or after the timer of a lock that it has taken.
