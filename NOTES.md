@@ -25,6 +25,7 @@ None.
 15. Setting a word changes no other word, and moves no lock, block or task, nor the clock.
 16. A task that's started late, with a deadline below 0, behaves just as one with a deadline of 0.
 17. A script means the same, with the same line numbers, whichever of the three line endings it uses.
+18. A lock that nobody is waiting for costs other tasks no time, whether or not it once had a waiter.
 
 ## Other rules
 - Only the tasks of the highest priority that has an unfinished task get turns, in the order in which

@@ -29,7 +29,6 @@ part proofs/deadlines
 part proofs/locks
 part proofs/priorities
 
-import bitset { BitSet }
 import sorted { SortedMap }
 
 import ./kernel/heap { Heap }
@@ -143,8 +142,8 @@ type Core {
   rounds: List<Round>,
   // The highest priority of any unfinished task, or 0 if there is none. Its round has the turn.
   top: Priority = 0,
-  // The regions whose locks may have waiters, and when to look at them next.
-  watched: BitSet = BitSet(),
+  // The regions whose locks have waiters, and when to look at them next.
+  watched: SortedMap<u32, ()> = SortedMap(),
   next_check: Int = Int.max_value(),
   // Whether a task may have become, or stopped being, as urgent as the top priority since the locks
   // were last paused and resumed.

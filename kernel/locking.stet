@@ -115,6 +115,7 @@ fn Core.release(edit self, index: Size, position: Size) {
   if @memory.areas[region].lock.has_waiter() { @note_waiters_changed(region) }
   if @memory.areas[region].lock.release(place, @now) is some(next) {
     @tasks[next].receive_lock(region)
+    @unwatch_if_unwanted(region)
     @note_waiters_changed(region)
     if @tasks[next].is_overdue { @remove_overdue_waiter(next, region) }
   }
@@ -140,5 +141,6 @@ fn Core.stop_waiting(edit self, index: Size) {
   :waiting(region) = @tasks[index].state else return
   @memory.areas[region].lock.stop_waiting(index)
   @tasks[index].state = :ready
+  @unwatch_if_unwanted(region)
   @note_waiters_changed(region)
 }

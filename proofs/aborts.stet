@@ -9,12 +9,16 @@ spec fn Core.only_aborted(self, before: Core) -> Bool {
     charged_to: @charged_to,
     add_ons: @add_ons,
     tasks: @tasks,
+    watched: @watched,
     has_urgency_changed: @has_urgency_changed,
     overdue_waiters: @overdue_waiters,
     events: @events,
   })
     and @add_ons.size == before.add_ons.size
     and @charged_to.size == before.charged_to.size
+    and (every region: u32 {
+      if @watched.has(region) { before.watched.has(region) }
+    })
     and before.events.is_prefix_of(@events)
     and @memory.words.size == before.memory.words.size
     and @memory.added_with == before.memory.added_with

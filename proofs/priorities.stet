@@ -25,7 +25,7 @@ spec fn Core.only_paused(self, before: Core) -> Bool {
 
 // Whether the group has each task, but for one, that a member waits for, or that a task of the top
 // priority waits for at one of these regions.
-spec fn Core.is_boosted_from(self, regions: [Size], group: Set<Size>, except: Size?) -> Bool {
+spec fn Core.is_boosted_from(self, regions: [u32], group: Set<Size>, except: Size?) -> Bool {
   every waiter, task in @tasks {
     if task.state is :waiting(region)
         and (group.has(waiter) or (task.priority == @top and regions.has(region)))
