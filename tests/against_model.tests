@@ -3,8 +3,8 @@ import random
 
 import ./model { AddOn, Model, Routine }
 import ./scripts {
-  add_regions, random_allowance, random_script, source, tangled_script, tight_allowance,
-  visible_data,
+  add_regions, random_allowance, random_script, scratch_script, source, tangled_script,
+  tight_allowance, visible_data,
 }
 
 const routines = 5
@@ -12,10 +12,13 @@ const routines = 5
 fn any_script(
   edit rng: random.Rng,
   is_tangled: Bool,
+  uses_scratch: Bool,
   callable: Size,
   may_loop: Bool,
 ) -> List<scripts.Statement> {
-  if is_tangled {
+  if uses_scratch {
+    scratch_script(edit rng, callable)
+  } else if is_tangled {
     tangled_script(edit rng, callable, may_loop)
   } else {
     random_script(edit rng, callable, may_loop)
@@ -46,10 +49,11 @@ fn compare(
   is_tangled: Bool,
   is_hurried: Bool = false,
   sets_words: Bool = false,
+  uses_scratch: Bool = false,
 ) -> List<Event> {
   var rng = random.new(seed)
   turn = 1 + rng.below(6)
-  blocks: Size = 1 + rng.below(6)
+  blocks: Size = 1 + rng.below(if uses_scratch { 30 } else { 6 })
   longest = if is_tangled { 40 } else { 15 }
   time_limits: List<Size> = List.filled_by(scripts.regions, _ => 1 + rng.below(longest))
   reserve: Size = rng.below(3)
@@ -57,7 +61,7 @@ fn compare(
   var plain = Model(turn, time_limits, blocks, reserve), history = List<Event>()
   regions = add_regions(edit kernel, time_limits)
   handles = List.filled_by(routines, i => {
-    built_in = any_script(edit rng, is_tangled, i, may_loop: false)
+    built_in = any_script(edit rng, is_tangled, uses_scratch, i, may_loop: false)
     plain.routines.push(Routine { built_in })
     kernel.add_routine("routine{i}", source(built_in))
   })
@@ -66,7 +70,7 @@ fn compare(
     i = rng.below(routines)
     match if round < 8 { 0 } else { rng.below(20) } {
       0..=2 => {
-        script = any_script(edit rng, is_tangled, routines, may_loop: true)
+        script = any_script(edit rng, is_tangled, uses_scratch, routines, may_loop: true)
         allowance = if is_tangled { tight_allowance(edit rng) } else { random_allowance(edit rng) }
         add_on = AddOn { name: "add_on{round}", script, allowance }
         kernel.install(handles[i], add_on.name, source(script), add_on.allowance)
@@ -128,6 +132,10 @@ test "they agree on tasks with priorities and deadlines" (seed: u32, is_tangled:
 
 test "they agree when the program sets words" (seed: u32, is_tangled: Bool, is_hurried: Bool) {
   _ = compare(seed, is_tangled, is_hurried, sets_words: true)
+}
+
+test "they agree on the blocks that failed tasks give back" (seed: u32, is_hurried: Bool) {
+  _ = compare(seed, is_tangled: false, is_hurried: is_hurried, uses_scratch: true)
 }
 
 test "those comparisons reach every kind of abort" {

@@ -1,5 +1,6 @@
 // What becomes of a task's blocks when its built-in script fails.
-import evict { Settings }
+import evict { Kernel, Settings }
+import random
 
 import ./helpers { extended, finish, kernel_with_wheel_and_log, routine }
 
@@ -27,4 +28,61 @@ test "a block whose number a failed task left in a region stays, with its conten
   expect finish(edit kernel) == ["tick 5: task 1 failed in record, line 5: it divided by zero"]
   expect kernel.word(log, 0) == 1 and kernel.block_word(log, 1, 0) == 42
   expect kernel.free_blocks() == 255
+}
+
+// A block that a script has allocated. Word i of it, or of a region, is only ever given block i's
+// number.
+data Allocated { region: Size, words: List<Int>, is_scratch: Bool = true }
+
+// This knows which blocks have to go and which have to stay, and allows any rule for the rest.
+test "a failed task gives back its scratch, and no block that can still be found" (seed: u32) {
+  var rng = random.new(seed), kernel = Kernel(Settings { blocks: 4, block_words: 5 })
+  regions = List.filled_by(2, i => kernel.add_region("r{i}", [0; 5], time_limit: 20))
+  var script = "lock r0; lock r1", blocks = List<Allocated>(), published = Set<Size>()
+  for step in 0..1 + rng.below(10) {
+    region = rng.below(2)
+    if blocks.is_empty() or (blocks.size < 4 and rng.chance(0.3)) {
+      script.add("; b = allocate r{region}")
+      blocks.push(Allocated { region, words: List.filled(5, 0) })
+    } else if rng.chance(0.2) {
+      script.add("; unlock r{region}; lock r{region}")
+      for edit block in blocks {
+        block.is_scratch = block.is_scratch and block.region != region
+      }
+    } else {
+      // One block's number goes to a region or a block, by the script or by something that it
+      // calls.
+      number = 1 + rng.below(blocks.size)
+      into = if rng.chance(0.25) { 0 } else { 1 + rng.below(blocks.size) }
+      place = if into == 0 { "r{region}" } else { "r{blocks[into - 1].region} {into}" }
+      store = "store {place} {number} {number}"
+      way = rng.below(4)
+      _ = match way {
+        0 | 1 => routine(edit kernel, "step{step}", store)
+        2 => extended(edit kernel, "step{step}", "", store)
+        else => extended(edit kernel, "step{step}", "", "{store}; x = 1 / 0")
+      }
+
+      script.add(if way == 0 { "; {store}" } else { "; x = call step{step} 0" })
+      if way == 3 { continue }
+      if into == 0 { published.add(number) } else { blocks[into - 1].words[number] = number }
+      for i in 0..blocks.size {
+        blocks[i].is_scratch = blocks[i].is_scratch and i + 1 == into
+      }
+    }
+  }
+
+  kernel.start(routine(edit kernel, "doomed", "{script}; x = 1 / 0"), 0)
+  expect kernel.run(1000).last()?.what is some(:failed(_))
+
+  var kept = Set<Size>(), named = copy published
+  for i, block in blocks {
+    words = List.filled_by(5, at => kernel.block_word(regions[block.region], i + 1, at))
+    if words[0] is none { continue }
+    expect not block.is_scratch and words == block.words.map(word => some(word))
+    kept.add(i + 1)
+    for number in block.words.filter(word => word != 0) { named.add(number) }
+  }
+
+  expect kept.has_all(named) and kernel.free_blocks() == 4 - kept.size
 }

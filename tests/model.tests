@@ -39,6 +39,8 @@ data Task {
   time_left: Int?,
   turn_used: Size = 0,
   calls: List<Call> = [],
+  // The blocks that it would give back if it failed, oldest first.
+  scratch: List<Int> = [],
 }
 
 pub type Model {
@@ -318,10 +320,16 @@ fn Model.run_out(edit self, task: Size, depth: Size, resource: Resource) {
 
 fn Model.change(edit self, task: Size, draft: Draft) fails Reason {
   if @full_log(task) is not none { fail :undo_log_full }
-  if @add_on_depth(task) is none { @apply(draft) } else { @top(task).drafts.push(draft) }
+  if @add_on_depth(task) is none { @apply(task, draft) } else { @top(task).drafts.push(draft) }
 }
 
-fn Model.apply(edit self, draft: Draft) {
+fn Model.apply(edit self, task: Size, draft: Draft) {
+  @tasks[task].scratch.retain(block => match draft.cell {
+    :word(_, _) => false
+    :inside(stored_in, _) => stored_in == block
+    :home(moved) => moved != block
+  })
+
   @cells[draft.cell] = draft.value
   if draft.cell is :home(block) and draft.value == -1 { @give_back(block) }
 }
@@ -343,7 +351,7 @@ fn Model.allocate(edit self, task: Size, region: Size) -> Int fails Reason {
   if payer is not none and @free.size - 1 < @reserve { fail :fault(:out_of_memory) }
   @change(task, Draft { region, cell: :home(block), value: region })
   @free.pop()
-  if payer is some(add_on) { @charged_to[block] = add_on }
+  if payer is some(add_on) { @charged_to[block] = add_on } else { @tasks[task].scratch.push(block) }
   for index in 0..block_words { @cells[:inside(block, index)] = 0 }
   block
 }
@@ -360,6 +368,10 @@ fn Model.lock(edit self, task: Size, region: Size) fails Reason {
 }
 
 fn Model.hand_over(edit self, region: Size) {
+  for task in 0..@tasks.size {
+    @tasks[task].scratch = @tasks[task].scratch.filter(block => @committed(:home(block)) != region)
+  }
+
   @waited[region].clear()
   if @queues[region].is_empty() { return }
   highest = @queues[region].map(waiter => @urgency(waiter)).max()
@@ -448,7 +460,7 @@ fn Model.call(edit self, task: Size, routine: Size, input: Int) {
 fn Model.finish(edit self, task: Size, result: Int) {
   call = @tasks[task].calls.pop() else panic("a running task has a call")
   for draft in call.drafts {
-    if @add_on_depth(task) is none { @apply(draft) } else { @top(task).drafts.push(draft) }
+    if @add_on_depth(task) is none { @apply(task, draft) } else { @top(task).drafts.push(draft) }
   }
 
   for region in call.locks {
@@ -469,6 +481,11 @@ fn Model.stop(edit self, task: Size, reason: Reason) {
   if @add_on_depth(task) is some(culprit) { return @abort(task, culprit, reason) }
   :fault(fault) = reason else panic("only an add-on has an allowance")
   call = copy @top(task)
+  for block in @tasks[task].scratch.reversed() {
+    @cells[:home(block)] = -1
+    @give_back(block)
+  }
+
   @drop_calls(task, 0)
   @end(task, :failed(Failure {
     routine: "routine{call.routine}",

@@ -82,6 +82,29 @@ pub fn tangled_script(edit rng: Rng, callable: Size, may_loop: Bool) -> List<Sta
   script + [:finish(:variable(2))]
 }
 
+// Like random_script, but it's mostly about blocks, and often divides by zero before it returns.
+pub fn scratch_script(edit rng: Rng, callable: Size) -> List<Statement> {
+  var region = rng.below(regions)
+  var script: List<Statement> = [:lock(region)]
+  for _ in 0..1 + rng.below(7) {
+    block = Value.variable(rng.below(2))
+    script.append(match rng.below(12) {
+      0 => {
+        region = rng.below(regions)
+        [:lock(region)]
+      }
+      1 => [:unlock(region), :lock(region)]
+      2 => [:store(Place { region, block: none, index: :number(0) }, block)]
+      3..=4 => [:store(Place { region, block, index: :number(0) }, :variable(1))]
+      5..=6 => [:free(region, block)]
+      7..=8 if callable > 0 => [:call(rng.below(3), rng.below(callable), block)]
+      else => [:allocate(rng.below(2), region)]
+    })
+  }
+
+  script + [:divide(2, :number(1), :number(rng.below(2))), :finish(:variable(1))]
+}
+
 pub fn random_allowance(edit rng: Rng) -> Allowance {
   Allowance { ticks: 1 + rng.below(80), changes: rng.below(10), blocks: rng.below(4) }
 }
