@@ -26,6 +26,8 @@ None.
 16. A task that's started late, with a deadline below 0, behaves just as one with a deadline of 0.
 17. A script means the same, with the same line numbers, whichever of the three line endings it uses.
 18. A lock that nobody is waiting for costs other tasks no time, whether or not it once had a waiter.
+19. A failed task gives back its scratch blocks, as README.md defines them, and never one whose number it
+    left where another task can read it.
 
 ## Other rules
 - Only the tasks of the highest priority that has an unfinished task get turns, in the order in which
@@ -80,8 +82,8 @@ None.
     deadline's abort brings about comes before the next deadline's.
 - A deadlock that has an add-on in it lasts until a time limit or a deadline aborts an add-on. One
   among built-in scripts fails the task that would have completed it.
-- A built-in script that faults outside any add-on ends its task and releases its locks. Its changes
-  stay, since they weren't logged.
+- A failed task's scratch blocks go back before its locks are released. The newest goes first, so the
+  oldest is the next to be allocated. Allocating or freeing another block isn't a store.
 - The first abort that's an add-on's own doing disables it, and the caller can enable it again.
 - Disabling an add-on aborts its calls in all other tasks, in order of task number, straight after the
   abort that disables it. A call that has returned stands, even if its caller has yet to commit.

@@ -99,6 +99,22 @@ tick 104: task 1 finished with 9
   that store is undone, the reading comes back. To lose none, keep readings in words that scripts only
   load.
 
+## When a built-in script fails
+A built-in script that faults outside any add-on ends its task. Its locks are released and its changes
+stay, but its *scratch* blocks go back to the heap, with no tick and no event. A task that finishes keeps
+all of its blocks.
+
+**A block is scratch if the task allocated it outside any add-on, has held its region's lock ever since,
+and has stored nothing outside that block since.** Every other block stays, with its contents. A store by
+an add-on that the task calls counts too, unless it's undone. What was stored makes no difference, since a
+script can disguise a block's number.
+
+So a failure can still leak these, and only a script's `free` gets them back:
+- A block that was followed by a store to anything else, even to another new block, or by an add-on that
+  only wrote to a log. To avoid that, call add-ons and do risky sums before you allocate.
+- A block whose lock was released, as when it came from a routine that took the lock itself.
+- A block that an add-on allocated before it returned. It still counts against that add-on's allowance.
+
 ## Calls
 | Call | What it does |
 |-|-|
@@ -276,6 +292,7 @@ kernel/rules defines, and `stet prove --list-claims` prints them.
   else.
 - The order of the aborts within a tick, that an add-on gets a block while there's one beyond the
   reserve, and that built-in scripts never wait in a cycle.
+- Which blocks a failed task gives back, and that a script means the same with any line endings.
 - The rest of each event, that `run` returns them all, and what `disabled_add_ons`, `holder` and
   `free_blocks` say.
 
@@ -286,6 +303,8 @@ several locks, makes calls and has faulty add-ons of its own. That time is gener
 check the exact ticks, with up to 260 tasks and 130 locks. Two more check that a busy higher priority
 only puts off what others do, and that once steering of the highest priority is overdue, it only waits
 for built-in scripts. Others set words while add-ons nest and abort, and check that no reading is lost.
+Another has a task fail after leaving its blocks' numbers in all sorts of places, and checks that it
+gives back its scratch and no block that can still be found.
 
 ## Speed
 bench/main.stet times it. On one core of a server, an instruction took 2 to 4 ns, a short task whose
@@ -301,6 +320,9 @@ length of a lock's queue, a chain of waiters or a nest of add-ons.
 
 `set_word` searches the whole undo log of the lock's holder, which took 22 ns for 64 changes and 7 ms
 for three million.
+
+Keeping track of scratch added about 70 ns to an allocation in a task that had 900,000 scratch blocks, and
+giving them back took about 0.1 s.
 
 A short task with a priority and a deadline took about 0.5 µs, beside 200 stuck add-ons. Among mixed
 priorities, releasing a lock may search all the tasks that wait for it, through any chain. So serving

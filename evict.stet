@@ -35,6 +35,7 @@ import ./kernel/heap { Heap }
 import ./kernel/lock { Lock }
 import ./kernel/machine
 import ./kernel/memory { Area, Memory }
+import ./kernel/scratch { Allocation, Scratch }
 import ./kernel/script { Names, Script }
 import ./kernel/undo { Entry, UndoLog }
 

@@ -75,6 +75,7 @@ fn Core.leave(edit self, index: Size, result: Int) {
     caller.position += 1
   } else {
     task.state = :ended
+    task.scratch.clear()
     @report(index, :finished(result))
   }
 }
@@ -92,6 +93,7 @@ fn Core.handle_fault(edit self, index: Size, fault: Fault) {
   frame = @tasks[index].frame()
   failure = Failure { routine: @routines[frame.routine].name, line: @line_of(frame), fault }
   @report(index, :failed(failure))
+  @give_back_scratch(index)
   @unwind(index, 0)
   @tasks[index].state = :ended
 }

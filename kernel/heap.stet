@@ -88,6 +88,11 @@ pub fn Heap.word_address(self, block: Int, index: Int) -> Size? {
   if 0 <= index < @block_words { @header_address(block) + 1 + index } else { none }
 }
 
+// Returns the block that an address is in, or none if it's past the end of the heap.
+pub fn Heap.block_holding(self, address: Size) -> Size? {
+  if address < @total_words() { address / (@block_words + 1) + 1 } else { none }
+}
+
 pub fn Heap.free_count(self) -> Size { @free.size }
 
 pub fn Heap.next_free(self) -> Size? {

@@ -5,6 +5,7 @@ pub type Lock {
   pub readonly time_limit: Size,
   pub readonly holder: Size? = none,
   pub readonly waiters: Deque<Size> = Deque(),
+  pub readonly released_at: Int = 0,
   // When this holder began to keep somebody waiting. It means nothing while there's no waiter.
   pub readonly contended_since: Int = 0,
   // The holder may call an add-on, or be blocked by it, many times, and all of that shares one time
@@ -83,6 +84,7 @@ pub fn Lock.release(edit self, place: Size, now: Int) -> Size? {
   claim @contended_since == now and every add_on: Size { @time_left(add_on) == @time_limit }
 
   @holder = if @has_waiter() { @waiters.remove(place) } else { none }
+  @released_at = now
   @start_timer(now)
   @holder
 }

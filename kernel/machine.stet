@@ -1,6 +1,7 @@
 // The interpreter's inner loop. It runs one frame until it needs the kernel or its ticks are spent.
 import ./heap
 import ./memory { Area, Memory, only_stored }
+import ./scratch { Scratch }
 import ./script { Call, Instruction, Slot }
 import ./undo { UndoLog }
 
@@ -53,6 +54,7 @@ pub fn execute(
   edit slots: [Int],
   edit memory: Memory,
   edit undo: UndoLog,
+  edit scratch: Scratch,
   limits: Limits,
 ) -> Stop {
   proved require memory.is_laid_out() and memory.pins_are_within(limits.task, undo)
@@ -102,6 +104,8 @@ pub fn execute(
           if not memory.write(a.region, address, slots[a.value], edit undo, limits.undo_entries) {
             return Stop { trap: :log_full, position, ticks }
           }
+
+          if limits.undo_entries is none { scratch.note_store(none) }
         }
         :load_block(a) => {
           address = address_in_block(memory, a.region, slots[a.block], slots[a.index], task)
@@ -112,6 +116,8 @@ pub fn execute(
           if not memory.write(a.region, address, slots[a.value], edit undo, limits.undo_entries) {
             return Stop { trap: :log_full, position, ticks }
           }
+
+          if limits.undo_entries is none { scratch.note_store(slots[a.block]) }
         }
         :allocate(region, to) => {
           check_locked(memory.areas[region], task)
@@ -150,7 +156,7 @@ fn address_in(area: Area, index: Int, task: Size) -> Size fails Fault {
   area.base + index
 }
 
-inline fn check_block(memory: Memory, region: u32, block: Int, task: Size) fails Fault {
+pub inline fn check_block(memory: Memory, region: u32, block: Int, task: Size) fails Fault {
   check_locked(memory.areas[region], task)
   if not memory.heap.has_block(block) { fail :bad_block }
   if memory.words[memory.heap.header_address(block)] != heap.header_for(region) { fail :bad_block }

@@ -2,9 +2,10 @@ import ./script
 
 fn run(source: Str, input: Int = 0, budget: Size = 100) -> Stop {
   compiled = script.compile(source)
-  var slots = copy compiled.frame, memory = Memory(0, 0), undo = UndoLog()
+  var slots = copy compiled.frame, memory = Memory(0, 0), undo = UndoLog(), scratch = Scratch()
   slots[script.input_slot] = input
-  execute(compiled.code, 0, edit slots, edit memory, edit undo, Limits { task: 0, ticks: budget })
+  limits = Limits { task: 0, ticks: budget }
+  execute(compiled.code, 0, edit slots, edit memory, edit undo, edit scratch, limits)
 }
 
 fn outcome(expression: Str) -> Trap { run("x = {expression}\nreturn x").trap }

@@ -29,6 +29,7 @@ type Task {
   // The blocks that those add-ons have allocated, and have freed.
   allocated: List<BlockChange> = [],
   freed: List<BlockChange> = [],
+  scratch: Scratch = Scratch(),
   // Only differences in this count matter, so it carries on when the Task is reused.
   ticks_used: Int = 0,
 }
@@ -185,7 +186,7 @@ fn Core.run_task(edit self, index: Size, budget: Size) -> Size {
       @tasks[index].slot(to) = block
       @tasks[index].complete_instruction()
     }
-    :free(region, block) => @free(index, region, block)
+    :free(region, block) => if @free(index, region, block) { @tasks[index].complete_instruction() }
     :lock(region) => @lock(index, region)
     :unlock(region) => @unlock(index, region)
     :call(call) => {
@@ -226,6 +227,7 @@ inline fn Core.interpret(edit self, index: Size, budget: Size) -> machine.Stop {
     edit task.slots[frame.base..],
     edit @memory,
     edit task.undo,
+    edit task.scratch,
     limits,
   )
 

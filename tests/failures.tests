@@ -1,5 +1,5 @@
 // What becomes of a task's blocks when its built-in script fails.
-import evict { Kernel, Settings }
+import evict { Failure, Kernel, Settings }
 import random
 
 import ./helpers { extended, finish, kernel_with_wheel_and_log, routine }
@@ -85,4 +85,38 @@ test "a failed task gives back its scratch, and no block that can still be found
   }
 
   expect kept.has_all(named) and kernel.free_blocks() == 4 - kept.size
+}
+
+// Returns which of the wheel's first three blocks are left once these statements end in a fault.
+fn kept_after(statements: Str) -> List<Int> {
+  var (kernel, wheel, _) = kernel_with_wheel_and_log()
+  _ = routine(edit kernel, "make", "lock wheel; b = allocate wheel; return b")
+  _ = extended(edit kernel, "fill", "", "store wheel input 7 5")
+  _ = extended(edit kernel, "note", "", "lock log; store log 0 5")
+  _ = extended(edit kernel, "spoil", "", "store wheel 0 input; free wheel input; x = 1 / 0")
+  _ = extended(edit kernel, "renew", "", "free wheel input")
+  _ = extended(edit kernel, "grab", "", "b = allocate wheel")
+  kernel.start(routine(edit kernel, "doomed", "{statements}; x = 1 / 0"), 0)
+  expect kernel.run(100).last()?.what is some(:failed(Failure { fault: :division_by_zero, .. }))
+  kept =
+    List.filled_by(3, i => i + 1).filter(block => kernel.block_word(wheel, block, 0) is not none)
+  expect kernel.free_blocks() == 256 - kept.size
+  kept
+}
+
+test kept_after {
+  "lock wheel; a = allocate wheel; b = allocate wheel"                 => []
+  "lock wheel; store wheel 0 1; a = allocate wheel; store wheel a 0 a" => []
+  "lock wheel; a = allocate wheel; lock log; unlock log"               => []
+  "lock wheel; a = call make 0"                                        => []
+  "lock wheel; a = allocate wheel; x = call fill a"                    => []
+  "lock wheel; a = allocate wheel; x = call spoil a"                   => []
+  "lock wheel; a = allocate wheel; x = call grab 0"                    => [2]
+  "lock wheel; a = allocate wheel; x = call renew a; x = call grab 0"  => [1]
+  "lock wheel; a = allocate wheel; free wheel a; x = call grab 0"      => [1]
+  "lock wheel; a = allocate wheel; b = allocate wheel; store wheel b 0 5" => [1]
+  "lock wheel; a = allocate wheel; x = a + 100; store wheel 0 x"       => [1]
+  "lock wheel; a = allocate wheel; x = call note 0"                    => [1]
+  "lock wheel; a = allocate wheel; unlock wheel; lock wheel"           => [1]
+  "a = call make 0; lock wheel"                                        => [1]
 }

@@ -44,8 +44,9 @@ test "a leaking add-on leaves the reserve however often it's installed, for a bu
 
   expect kernel.free_blocks() == 32
   kernel.start(routine(edit kernel, "fill", "lock log{"; b = allocate log".repeat(33)}"), 0)
+  expect kernel.run(33).is_empty() and kernel.free_blocks() == 0
   expect finish(edit kernel)[0].ends_with("failed in fill, line 34: {empty}")
-  expect kernel.free_blocks() == 0
+  expect kernel.free_blocks() == 32
 }
 
 test "steering gets a block beside a stuck add-on that was allowed the whole heap" {
