@@ -111,8 +111,12 @@ fn Core.unwind(edit self, index: Size, depth: Size) {
     @tasks[index].held == was.held[..first_lock]
   }
 
+  claim if depth == 0 { @tasks[index].held.is_empty() }
+
   edit task = @tasks[index]
   frame = task.frames[depth]
+  prove if depth == 0 { frame.first_lock == 0 and was.undo.size() == 0 }
+  prove if depth == 0 { none_is_pinned(was.held[first_lock..], (old @memory).areas) }
   task.slots.truncate(frame.base)
   task.frames.truncate(depth)
   @release_from(index, frame.first_lock)
