@@ -28,6 +28,7 @@ None.
 18. A lock that nobody is waiting for costs other tasks no time, whether or not it once had a waiter.
 19. A failed task gives back its scratch blocks, as README.md defines them, and never one whose number it
     left where another task can read it.
+20. A program that imports the package can be released, with no edit to its copy, whichever calls it makes.
 
 ## Other rules
 - Only the tasks of the highest priority that has an unfinished task get turns, in the order in which

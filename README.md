@@ -3,7 +3,8 @@ A small kernel that runs scripted add-ons inside tasks. If an add-on faults, exc
 holds a lock too long while another task waits, the kernel undoes its changes, releases its locks
 and blocks, disables it, and runs the built-in routine in its place.
 
-Add it to a project with `stet add PATH_TO_THIS_FOLDER farm/evict`.
+Add it to a project with `stet add PATH_TO_THIS_FOLDER farm/evict`. That project's first `stet release`
+proves the kernel's claims again, which takes a minute or two.
 
 ```stet
 import farm/evict { Allowance, Kernel }
@@ -248,6 +249,8 @@ it's made outside any add-on or by `set_word`.
   task.** No add-on is charged for a pause, and each keeps the time that it had left.
 - **A released lock goes to its most urgent waiter,** and among equals to the one that came first. A
   lock's queue has exactly the tasks that wait for it.
+- **The locks that are watched for time limits and pauses are exactly those that have a waiter.** What that
+  costs in time is only measured.
 
 **Priorities and deadlines**
 - **While a task is unfinished, none of lower priority runs,** except on a turn that's lent to it,
@@ -266,6 +269,8 @@ it's made outside any add-on or by `set_word`.
   It's refused exactly when the index is outside the region, and then nothing changes.
 - **The kernel is idle exactly when every task has ended.** Then no lock is held, and each block is
   in the heap or in a region.
+- **Giving back a failed task's blocks takes no tick and makes no event,** and changes no word of a region
+  and no block's contents.
 - **`add_region`, `install` and `start` record the limits, priority and deadline that they're given.**
   A deadline below 0 is recorded as 0. An add-on that's refused changes nothing.
 
@@ -280,6 +285,8 @@ The main claims are on `Kernel`, `Core.abort`, `Core.release` and `Core.run_task
 kernel/rules defines, and `stet prove --list-claims` prints them.
 
 ## What's only tested
+- That a program which imports the package can be released. slow/release.sh tries the first example, and a
+  program that makes every public call. It's too slow for `stet test`, so run it after changing the kernel.
 - That steering finishes in time. The proofs limit each add-on, but don't add up the waits, and say
   nothing of fair turns within a priority, of what an interrupted task keeps of its turn, or of
   deadlocks among built-in scripts.
@@ -293,6 +300,7 @@ kernel/rules defines, and `stet prove --list-claims` prints them.
 - The order of the aborts within a tick, that an add-on gets a block while there's one beyond the
   reserve, and that built-in scripts never wait in a cycle.
 - Which blocks a failed task gives back, and that a script means the same with any line endings.
+- That a task which is started late gives the same events as one with a deadline of 0.
 - The rest of each event, that `run` returns them all, and what `disabled_add_ons`, `holder` and
   `free_blocks` say.
 

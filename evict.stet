@@ -28,6 +28,7 @@ part proofs/chains
 part proofs/deadlines
 part proofs/locks
 part proofs/priorities
+part proofs/steps
 
 import sorted { SortedMap }
 

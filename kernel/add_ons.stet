@@ -310,7 +310,10 @@ fn Core.roll_back(edit self, index: Size, level: Size) {
   prove locks_are_right(@tasks, @memory.areas)
   prove calls_are_right(@tasks, @add_ons)
   prove logs_are_right(@tasks, @memory)
-  prove blocks_are_right(@tasks, @memory)
+  prove no_block_is_lost(@tasks, @memory)
+  prove every one in @tasks { one.misses_no_allocation(@memory) }
+  prove every one in @tasks { one.allocated_is_right(@memory.heap) }
+  prove every one in @tasks { one.freed_is_right(@memory) }
   prove logs_lead_to(@committed, @tasks, @memory)
   prove every one in @tasks { one.keeps_callers_work(@memory.words) }
   prove @timers_are_right()

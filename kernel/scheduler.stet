@@ -183,14 +183,22 @@ fn Core.run_task(edit self, index: Size, budget: Size) -> Size {
     :log_full => @abort_for_full_log(index)
     :fault(fault) => @handle_fault(index, fault)
     :allocate(region, to) => if @allocate(index, region) is some(block) {
+      spec before = self
       @tasks[index].slot(to) = block
       @tasks[index].complete_instruction()
+      proof @is_sound_after_step(before, index)
     }
-    :free(region, block) => if @free(index, region, block) { @tasks[index].complete_instruction() }
+    :free(region, block) => if @free(index, region, block) {
+      spec before = self
+      @tasks[index].complete_instruction()
+      proof @is_sound_after_step(before, index)
+    }
     :lock(region) => @lock(index, region)
     :unlock(region) => @unlock(index, region)
     :call(call) => {
+      spec before = self
       @tasks[index].frame().result_slot = call.to
+      proof @is_sound_after_step(before, index)
       @enter(index, call.routine, @tasks[index].slot(call.input))
     }
     :finish(result) => @leave(index, result)

@@ -21,6 +21,20 @@ spec fn Core.is_clear_at(self, region: u32) -> Bool {
   }
 }
 
+// That depends only on the task that holds the last lock in the region's chain.
+proof fn Core.is_clear_behind(self, region: u32, last: u32, holder: Size) {
+  require overdue_are_noted(@tasks, @overdue_waiters) and holder < @tasks.size
+  require ends_at(@tasks, @memory.areas, region, last) and holds(@memory.areas, holder, last)
+
+  spec is_spared = every late: Size {
+    if is_noted(@overdue_waiters, region, late) and late < @tasks.size {
+      @tasks[late].priority < @tasks[holder].priority
+    }
+  }
+
+  claim if @tasks[holder].transactions.is_empty() or is_spared { @is_clear_at(region) }
+}
+
 proof fn Core.delays_are_noted(self) {
   require calls_are_right(@tasks, @add_ons) and overdue_are_noted(@tasks, @overdue_waiters)
   require deadlines_are_right(@tasks, @spare_tasks, @deadlines, @now)

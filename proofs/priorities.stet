@@ -36,6 +36,14 @@ spec fn Core.is_boosted_from(self, regions: [u32], group: Set<Size>, except: Siz
   }
 }
 
+// A group that passes urgency on, and has no task that isn't urgent, has just the urgent ones.
+proof fn Core.is_most_urgent_in(self, group: Set<Size>, index: Size) {
+  require passes_urgency(@tasks, @memory.areas, @top, group)
+  require every member in group { is_most_urgent(@tasks, @memory.areas, @top, member) }
+  claim is_top_or_in(@tasks, @top, group, index)
+    == is_most_urgent(@tasks, @memory.areas, @top, index)
+}
+
 spec data Look { tasks: List<Task>, areas: List<Area> }
 
 // Whether the pauses are right for the waits that there were at the last look, and the waits for
@@ -98,23 +106,32 @@ spec fn Core.is_behind(self, waiter: Size, index: Size) -> Bool {
 }
 
 // A group that has each task that waits for a member has all that lend to one.
-proof fn lenders_are_among(tasks: [Task], areas: [Area], members: [Size], index: Size) {
-  require locks_are_recorded(tasks, areas)
+proof fn Core.lenders_are_among(self, members: [Size], index: Size) {
+  require locks_are_recorded(@tasks, @memory.areas)
 
   spec is_closed = every member in members {
     every waiter: Size {
-      if waits_on(tasks, areas, waiter, member) { members.has(waiter) }
+      if waits_on(@tasks, @memory.areas, waiter, member) { members.has(waiter) }
     }
   }
 
   claim if is_closed and members.has(index) {
-    every lender in 0..tasks.size {
-      if lends_to(tasks, areas, lender, index) { members.has(lender) }
+    every lender in 0..@tasks.size {
+      if lends_to(@tasks, @memory.areas, lender, index) { members.has(lender) }
     }
   }
 
-  others = range_list(0, tasks.size).filter(task => not members.has(task))
-  prove every task: Size {
-    others.has(task) == (task < tasks.size and not members.has(task))
-  }
+  // A task outside the group can only be waiting for another that's outside it.
+  others = outsiders(members, @tasks.size)
+  prove if is_closed { has_its_holders(@tasks, @memory.areas, others) }
+}
+
+// The numbers below this count that aren't members.
+spec fn outsiders(members: [Size], count: Size) -> List<Size> {
+  claim result.size <= count
+  claim every task: Size { result.has(task) == (task < count and not members.has(task)) }
+
+  if count == 0 { return [] }
+  last: Size = count - 1
+  if members.has(last) { outsiders(members, last) } else { outsiders(members, last) + [last] }
 }

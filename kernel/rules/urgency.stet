@@ -10,13 +10,15 @@ spec fn waits_on(tasks: [Task], areas: [Area], waiter: Size, holder: Size) -> Bo
 // that has the lender, and has each task that a member waits for.
 spec fn lends_to(tasks: [Task], areas: [Area], lender: Size, index: Size) -> Bool {
   every group: List<Size> {
-    is_closed = every waiter: Size {
-      every holder: Size {
-        if group.has(waiter) and waits_on(tasks, areas, waiter, holder) { group.has(holder) }
-      }
-    }
+    if has_its_holders(tasks, areas, group) and group.has(lender) { group.has(index) }
+  }
+}
 
-    if is_closed and group.has(lender) { group.has(index) }
+spec fn has_its_holders(tasks: [Task], areas: [Area], group: [Size]) -> Bool {
+  every waiter: Size {
+    every holder: Size {
+      if group.has(waiter) and waits_on(tasks, areas, waiter, holder) { group.has(holder) }
+    }
   }
 }
 
