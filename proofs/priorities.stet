@@ -36,14 +36,6 @@ spec fn Core.is_boosted_from(self, regions: [u32], group: Set<Size>, except: Siz
   }
 }
 
-// A group that passes urgency on, and has no task that isn't urgent, has just the urgent ones.
-proof fn Core.is_most_urgent_in(self, group: Set<Size>, index: Size) {
-  require passes_urgency(@tasks, @memory.areas, @top, group)
-  require every member in group { is_most_urgent(@tasks, @memory.areas, @top, member) }
-  claim is_top_or_in(@tasks, @top, group, index)
-    == is_most_urgent(@tasks, @memory.areas, @top, index)
-}
-
 spec data Look { tasks: List<Task>, areas: List<Area> }
 
 // Whether the pauses are right for the waits that there were at the last look, and the waits for
