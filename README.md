@@ -329,8 +329,7 @@ length of a lock's queue, a chain of waiters or a nest of add-ons.
 `set_word` searches the whole undo log of the lock's holder, which took 22 ns for 64 changes and 7 ms
 for three million.
 
-Keeping track of scratch added about 70 ns to an allocation in a task that had 900,000 scratch blocks, and
-giving them back took about 0.1 s.
+Allocating a million scratch blocks in one task, and giving them back as it failed, took 0.25 s.
 
 A short task with a priority and a deadline took about 0.5 µs, beside 200 stuck add-ons. Among mixed
 priorities, releasing a lock may search all the tasks that wait for it, through any chain. So serving

@@ -56,6 +56,16 @@ fn large_abort() {
   })
 }
 
+fn large_failure() {
+  var kernel = Kernel(Settings { turn: 1000, blocks: 1_000_000 })
+  _ = kernel.add_region("total", [0], time_limit: 100)
+  doomed = "lock total\n{repeated("b = allocate total")}\nx = 1 / 0"
+  kernel.start(kernel.add_routine("fill", doomed), 1_000_000)
+  timed("a scratch block, allocated and given back", 1_000_000, () => {
+    kernel.run(1 << 40).size == 1 and kernel.free_blocks() == 1_000_000
+  })
+}
+
 fn crowd() {
   var kernel = Kernel(Settings { turn: 2 })
   total = kernel.add_region("total", [0], time_limit: 1 << 40)
@@ -159,6 +169,7 @@ fn main() {
   calls("a task whose add-on commits", count)
   calls("a task whose add-on aborts, and falls back", count.replace("return x", "x = 1 / 0"))
   large_abort()
+  large_failure()
   crowd()
   disabled_crowd()
   chain()

@@ -5,6 +5,7 @@ pub type Lock {
   pub readonly time_limit: Size,
   pub readonly holder: Size? = none,
   pub readonly waiters: Deque<Size> = Deque(),
+  // The last tick in which a holder let go of it.
   pub readonly released_at: Int = 0,
   // When this holder began to keep somebody waiting. It means nothing while there's no waiter.
   pub readonly contended_since: Int = 0,

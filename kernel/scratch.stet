@@ -2,6 +2,7 @@
 //
 // It has those that the task allocated outside any add-on, for as long as the task stores nothing
 // outside them. A script can disguise a number, so any such store may have left the block's.
+// Whether the task has kept each one's lock is only checked when it fails.
 
 // The block was allocated in this region, at this tick.
 pub data Allocation { block: Size, region: u32, at: Int }
