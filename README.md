@@ -151,8 +151,13 @@ routine, its line and a reason, and `reason.disables()` says whether that abort 
 | `:overdue_task(task)` | No | That task was overdue, and the add-on was its own or was in its way. |
 
 Time is the kernel's own: one instruction is one tick, and the same calls always give the same
-events. A lock's limit counts the turns of other tasks that are as urgent as its holder, so leave room
-for those.
+events. The clock stops while there are no tasks. A lock's limit counts the turns of other tasks that are
+as urgent as its holder, so leave room for those. An add-on that holds a lock answers for it, whatever it
+calls or waits for. Only its allowance or its task's deadline stops one that nobody is waiting for.
+
+Each store, allocate and free is one change, even if it repeats an earlier one, and waiting uses no
+ticks. After an abort, the built-in script gets the call's original input. Replacing or uninstalling an
+add-on doesn't stop a call that's under way. Any script may use any region.
 
 ## Ranges
 | Number | Range | Outside it |
