@@ -1,8 +1,6 @@
 import evict { Allowance, BadScript, Kernel, Settings }
 
-import ./helpers { extended, finish, routine }
-
-const spin = "spin:; goto spin"
+import ./helpers { extended, finish, routine, spin }
 
 test "an add-on's changes are seen only once it has returned" {
   var kernel = Kernel()

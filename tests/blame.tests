@@ -1,9 +1,8 @@
 // Who is disabled when an add-on runs out of ticks or changes in the middle of calling others.
 import evict { Allowance, Kernel, Reason, Routine }
 
-import ./helpers { extended, finish, kernel_with_wheel_and_log, pause }
+import ./helpers { extended, finish, kernel_with_wheel_and_log, pause, spin }
 
-const spin = "spin:; goto spin"
 const scribble = "lock log; again:; store log 0 9; goto again"
 const relay = "x = call inner 0; return x"
 const no_ticks = "an add-on that it called left it no ticks"

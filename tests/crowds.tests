@@ -1,7 +1,7 @@
 // More tasks and locks than the random tests have.
 import evict { Kernel, Settings }
 
-import ./helpers { extended, finish, pause, routine }
+import ./helpers { extended, finish, pause, routine, spin }
 
 const size = 130
 
@@ -50,7 +50,7 @@ test "a time limit passes along a long chain, whichever end its regions were add
     kernel.start(routine(edit kernel, "link{i}", "lock r{i}; lock r{i + 1}"), 0)
   }
 
-  kernel.start(extended(edit kernel, "last", "", "lock r{size - 1}; spin:; goto spin"), 0)
+  kernel.start(extended(edit kernel, "last", "", "lock r{size - 1}; {spin}"), 0)
   kernel.start(routine(edit kernel, "steer", "lock r0"), 0)
 
   // The chain is whole from the second turn of its last link.
@@ -62,7 +62,7 @@ test "a time limit passes along a long chain, whichever end its regions were add
 test "each of many hogs is aborted one time limit after its own waiter came" {
   var kernel = kernel_with_regions(time_limit: 300)
   for i in 0..size {
-    kernel.start(extended(edit kernel, "hog{i}", "", "lock r{i}; spin:; goto spin"), 0)
+    kernel.start(extended(edit kernel, "hog{i}", "", "lock r{i}; {spin}"), 0)
   }
 
   for i in 0..size {

@@ -1,15 +1,13 @@
 import evict { Allowance, Kernel, Settings }
 
-import ./helpers { endings, extended, finish, kernel_with_wheel_and_log, padded, routine }
-
-const steer = "lock wheel; return 7"
-const spin = "spin:; goto spin"
-const hog = "lock wheel; store wheel 0 45; {spin}"
-const log_hog = "lock log; store log 0 45; {spin}"
+import ./helpers {
+  blocked, endings, extended, finish, hogged, kernel_with_wheel_and_log, log_hog, padded, routine,
+  spin, steer, wheel_hog,
+}
 
 test "a deadline cuts short steering's own stuck add-on, which stays enabled" {
   var (kernel, wheel, _) = kernel_with_wheel_and_log()
-  kernel.start(extended(edit kernel, "steer", steer, hog), 0, deadline: 50)
+  kernel.start(extended(edit kernel, "steer", steer, wheel_hog), 0, deadline: 50)
   expect finish(edit kernel) == [
     "tick 50: task 1 aborted steer+ in steer, line 4: task 1 was overdue",
     "tick 52: task 1 finished with 7",
@@ -20,7 +18,7 @@ test "a deadline cuts short steering's own stuck add-on, which stays enabled" {
 
 test "an allowance that runs out in the deadline's tick goes first, and disables" {
   var (kernel, _, _) = kernel_with_wheel_and_log()
-  steering = extended(edit kernel, "steer", steer, hog, Allowance { ticks: 50 })
+  steering = extended(edit kernel, "steer", steer, wheel_hog, Allowance { ticks: 50 })
   kernel.start(steering, 0, deadline: 50)
   expect finish(edit kernel) == [
     "tick 50: task 1 aborted and disabled steer+ in steer, line 4: it ran out of ticks",
@@ -47,7 +45,7 @@ test "a task that's started late runs only built-in scripts" {
 
 test "a task that's started late aborts the add-on in its way as soon as it waits" {
   var (kernel, wheel, _) = kernel_with_wheel_and_log()
-  kernel.start(extended(edit kernel, "turn", "return 0", hog), 0)
+  kernel.start(extended(edit kernel, "turn", "return 0", wheel_hog), 0)
   _ = kernel.run(5)
   kernel.start(routine(edit kernel, "steer", steer), 0, priority: 1, deadline: 2 - kernel.now)
   expect finish(edit kernel) == [
@@ -87,7 +85,7 @@ test "every tick from its start counts toward a deadline, even while the task ge
   var (kernel, _, _) = kernel_with_wheel_and_log()
   kernel.start(routine(edit kernel, "early", padded("", 7)), 0)
   _ = finish(edit kernel)
-  kernel.start(extended(edit kernel, "steer", steer, hog), 0, deadline: 20)
+  kernel.start(extended(edit kernel, "steer", steer, wheel_hog), 0, deadline: 20)
   _ = kernel.run(3)
   kernel.start(routine(edit kernel, "busy", padded("", 100)), 0, priority: 1)
   expect finish(edit kernel) == [
@@ -145,10 +143,10 @@ test "an add-on in a task of a higher priority is spared" {
   kernel.start(routine(edit kernel, "holder", padded("lock wheel", 30)), 0)
   kernel.start(routine(edit kernel, "steer", steer), 0, deadline: 40)
   _ = kernel.run(12)
-  kernel.start(extended(edit kernel, "map", "return 0", hog), 0, priority: 1)
+  kernel.start(extended(edit kernel, "map", "return 0", wheel_hog), 0, priority: 1)
   expect kernel.run(20).size == 1 and kernel.holder(wheel) == 3
   expect finish(edit kernel) == [
-    "tick 52: task 3 aborted and disabled map+ in map, line 4: it kept a task waiting too long for wheel",
+    "tick 52: task 3 aborted and disabled map+ in map, line 4: {hogged("wheel")}",
     "tick 53: task 3 finished with 0",
     "tick 54: task 2 finished with 7",
   ]
@@ -207,18 +205,17 @@ test "an abort along a chain that a deadline's abort brings about goes before th
 
   kernel.start(routine(edit kernel, "record", "lock wheel; lock log"), 0)
   kernel.start(routine(edit kernel, "steer", steer), 0, deadline: 35)
-  blocked = "it blocked the holder of wheel for too long"
   expect finish(edit kernel).filter(event => event.contains("aborted")) == [
-    "tick 29: task 1 aborted map+ in map, line 4: {blocked}",
+    "tick 29: task 1 aborted map+ in map, line 4: {blocked("wheel")}",
     "tick 35: task 2 aborted other+ in other, line 4: task 5 was overdue",
-    "tick 35: task 3 aborted map+ in map, line 2: {blocked}",
+    "tick 35: task 3 aborted map+ in map, line 2: {blocked("wheel")}",
   ]
 }
 
 test "README.md's steering, with a priority and a deadline" {
   var (kernel, _, _) = kernel_with_wheel_and_log()
   steering = routine(edit kernel, "steer", "lock wheel; store wheel 0 input; return input")
-  kernel.start(extended(edit kernel, "turn", "return 0", hog, Allowance { ticks: 5000 }), 0)
+  kernel.start(extended(edit kernel, "turn", "return 0", wheel_hog, Allowance { ticks: 5000 }), 0)
   _ = kernel.run(5)
   kernel.start(steering, 8, priority: 1, deadline: 10)
   expect finish(edit kernel) == [

@@ -1,9 +1,10 @@
 // What happens to an add-on's other calls when it's disabled.
 import evict { Allowance, Kernel, Settings }
 
-import ./helpers { extended, finish, kernel_with_wheel_and_log, pause, routine }
+import ./helpers {
+  extended, finish, kernel_with_wheel_and_log, pause, routine, spin, steer, wheel_hog,
+}
 
-const spin = "spin:; goto spin"
 const elsewhere = "it was disabled in another task"
 
 // Faults at once if its input is 0, and is otherwise stuck.
@@ -11,10 +12,10 @@ const risky = "x = 1 / input; {spin}"
 
 test "three tasks inside one hog cost steering one time limit" {
   var (kernel, wheel, _) = kernel_with_wheel_and_log()
-  script = "{"x = 0; ".repeat(9)}lock wheel; store wheel 0 45; {spin}"
+  script = "{"x = 0; ".repeat(9)}{wheel_hog}"
   hog = extended(edit kernel, "hog", "", script)
   for _ in 0..3 { kernel.start(hog, 0) }
-  kernel.start(routine(edit kernel, "steer", "lock wheel; return 7"), 0)
+  kernel.start(routine(edit kernel, "steer", steer), 0)
 
   // Each abort hands the wheel to the next task, which takes it past line 10.
   expect kernel.run(40).map(event => "{event}") == [

@@ -3,7 +3,7 @@
 import evict { Allowance, Event, Kernel, Settings }
 import random
 
-import ./helpers { finish, padded, routine }
+import ./helpers { finish, padded, routine, unlimited }
 import ./scripts {
   Statement, add_regions, random_allowance, random_script, source, tangled_script, visible_data,
 }
@@ -75,7 +75,7 @@ test "no add-on can stall steering, however large its allowance" (seed: u32) {
   for other in others {
     var script = random_script(edit rng, routines, may_loop: true)
     script.insert(script.size - 1, :jump_if_less(:number(0), :number(1), script.size - 1))
-    kernel.install(other, "hog", source(script), Allowance { ticks: 1 << 50, changes: 1 << 50 })
+    kernel.install(other, "hog", source(script), unlimited)
     kernel.start(other, rng.below(3))
   }
 
@@ -99,7 +99,7 @@ test "an add-on costs steering one time limit at most, however often it's called
   add_ons = 1 + rng.below(routines)
   for callee in callees[..add_ons] {
     script = source(random_script(edit rng, routines, may_loop: true))
-    kernel.install(callee, "any", script, Allowance { ticks: 1 << 50, changes: 1 << 50 })
+    kernel.install(callee, "any", script, unlimited)
   }
 
   calls = List.filled_by(rng.below(60), _ => "x = call routine{rng.below(add_ons)} {rng.below(3)}")
@@ -120,7 +120,7 @@ test "no add-on can stall steering by blocking the built-in scripts in its way" 
   others = List.filled_by(routines, i => kernel.add_routine("routine{i}", ""))
   for other in others {
     script = source(tangled_script(edit rng, routines, may_loop: true))
-    kernel.install(other, "any", script, Allowance { ticks: 1 << 50, changes: 1 << 50 })
+    kernel.install(other, "any", script, unlimited)
   }
 
   hogs = 1 + rng.below(6)
@@ -183,9 +183,7 @@ test "once steering is overdue, no add-on costs it a tick, whatever the limits a
 
   for each in all {
     script = source(tangled_script(edit rng, routines, may_loop: true))
-    if rng.chance(0.7) {
-      kernel.install(each, "any", script, Allowance { ticks: 1 << 50, changes: 1 << 50 })
-    }
+    if rng.chance(0.7) { kernel.install(each, "any", script, unlimited) }
   }
 
   others = 1 + rng.below(4)

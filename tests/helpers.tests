@@ -1,5 +1,19 @@
 import evict { Allowance, Kernel, Region, Routine, Settings }
 
+pub const spin = "spin:; goto spin"
+pub const steer = "lock wheel; return 7"
+
+// Each of these changes its region, and then keeps the lock for ever.
+pub const wheel_hog = "lock wheel; store wheel 0 45; {spin}"
+pub const log_hog = "lock log; store log 0 45; {spin}"
+
+// With this, only another task can have a stuck add-on aborted.
+pub const unlimited = Allowance { ticks: 1 << 50, changes: 1 << 50 }
+
+// How events word the two reasons that name a lock.
+pub fn hogged(region: Str) -> Text { "it kept a task waiting too long for {region}" }
+pub fn blocked(region: Str) -> Text { "it blocked the holder of {region} for too long" }
+
 // A script is written on one line here, with semicolons for its line breaks.
 pub fn lines(script: Str) -> Text { script.replace("; ", "\n") }
 

@@ -1,11 +1,9 @@
 import evict { Kernel, Settings }
 
-import ./helpers { endings, extended, finish, kernel_with_wheel_and_log, padded, routine }
-
-const steer = "lock wheel; return 7"
-const spin = "spin:; goto spin"
-const hog = "lock wheel; store wheel 0 45; {spin}"
-const too_long = "it kept a task waiting too long for wheel"
+import ./helpers {
+  endings, extended, finish, hogged, kernel_with_wheel_and_log, padded, routine, spin, steer,
+  wheel_hog,
+}
 
 fn start(edit kernel: Kernel, name: Str, script: Str, priority: evict.Priority = 0) {
   kernel.start(routine(edit kernel, name, script), 0, priority)
@@ -23,13 +21,14 @@ test "a higher priority takes over at once, and the interrupted task keeps the r
 test "steering with a priority only waits for the wheel's limit, beside 200 stuck add-ons" {
   (priority, aborted, finished) = each((1, 26, 27), (0, 2031, 4031))
   var (kernel, _, _) = kernel_with_wheel_and_log()
-  kernel.start(extended(edit kernel, "hog", "return 0", hog), 0)
+  kernel.start(extended(edit kernel, "hog", "return 0", wheel_hog), 0)
   stuck = extended(edit kernel, "stuck", "return 0", spin)
   for _ in 0..200 { kernel.start(stuck, 0) }
   _ = kernel.run(5)
   start(edit kernel, "steer", steer, priority)
   events = kernel.run(5000).map(event => "{event}")
-  expect events[0] == "tick {aborted}: task 1 aborted and disabled hog+ in hog, line 4: {too_long}"
+  expect events[0]
+    == "tick {aborted}: task 1 aborted and disabled hog+ in hog, line 4: {hogged("wheel")}"
   expect events.has("tick {finished}: task 202 finished with 7")
 }
 
@@ -120,20 +119,20 @@ test "a sound add-on isn't evicted because a higher priority was busy" {
 
 test "a hog's count stands still meanwhile, and keeps what it had" {
   var (kernel, _, _) = kernel_with_wheel_and_log()
-  interrupt_steering(edit kernel, hog)
+  interrupt_steering(edit kernel, wheel_hog)
   expect finish(edit kernel)[1]
-    == "tick 531: task 1 aborted and disabled map+ in map, line 4: {too_long}"
+    == "tick 531: task 1 aborted and disabled map+ in map, line 4: {hogged("wheel")}"
 }
 
 test "the count goes on as soon as a task of the highest priority waits for the holder" {
   var (kernel, _, _) = kernel_with_wheel_and_log()
-  interrupt_steering(edit kernel, "lock log; {hog}")
+  interrupt_steering(edit kernel, "lock log; {wheel_hog}")
   _ = kernel.run(100)
 
   // This one waits from tick 113, though not for the wheel.
   start(edit kernel, "read", "lock log", priority: 2)
   expect finish(edit kernel)[0]
-    == "tick 132: task 1 aborted and disabled map+ in map, line 5: {too_long}"
+    == "tick 132: task 1 aborted and disabled map+ in map, line 5: {hogged("wheel")}"
 }
 
 test "the count stands still for a call under a built-in holder" {
@@ -144,7 +143,7 @@ test "the count stands still for a call under a built-in holder" {
   _ = kernel.run(12)
   start(edit kernel, "busy", padded("", 500), priority: 1)
   expect finish(edit kernel)[1]
-    == "tick 531: task 1 aborted and disabled map+ in map, line 2: {too_long}"
+    == "tick 531: task 1 aborted and disabled map+ in map, line 2: {hogged("wheel")}"
 }
 
 test "along a chain, it's the urgency of the wheel's holder that counts, and not the add-on's" {

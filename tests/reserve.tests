@@ -1,7 +1,7 @@
 // The blocks that are kept for built-in scripts.
 import evict { Allowance, Settings }
 
-import ./helpers { extended, finish, kernel_with_wheel_and_log, routine }
+import ./helpers { extended, finish, kernel_with_wheel_and_log, routine, spin }
 
 const greedy = "lock log; again:; b = allocate log; goto again"
 const whole_heap = Allowance { changes: 256, blocks: 256 }
@@ -51,7 +51,7 @@ test "a leaking add-on leaves the reserve however often it's installed, for a bu
 
 test "steering gets a block beside a stuck add-on that was allowed the whole heap" {
   var (kernel, _, _) = kernel_with_wheel_and_log()
-  stuck = "lock log; {"b = allocate log; ".repeat(each(224, 255, 256))}spin:; goto spin"
+  stuck = "lock log; {"b = allocate log; ".repeat(each(224, 255, 256))}{spin}"
   kernel.start(extended(edit kernel, "map", "", stuck, whole_heap), 0)
   _ = kernel.run(300)
   kernel.start(routine(edit kernel, "steer", "lock wheel; b = allocate wheel; return 7"), 0)

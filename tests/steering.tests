@@ -2,12 +2,8 @@
 import evict { Allowance, Kernel, Settings }
 import random { Rng }
 
-import ./helpers { extended, finish, routine }
+import ./helpers { blocked, extended, finish, hogged, routine, spin, unlimited }
 import ./scripts { add_regions, random_script, source }
-
-const spin = "spin:; goto spin"
-const too_long = "it kept a task waiting too long for"
-const unlimited = Allowance { ticks: 1 << 50, changes: 1 << 50 }
 
 // The region that each of the other built-in scripts uses. They only call earlier routines, so all
 // built-in scripts take their locks in the same order, and none fails for a deadlock.
@@ -16,7 +12,7 @@ const own_regions: List<Size> = [2, 2, 1, 0]
 const trim =
   "lock region1; store region1 0 input; lock region2; x = load region1 0; x = x * 2; return x"
 
-const steer = "lock region0; store region0 0 input; x = call trim input; lock region2; "
+const steer_and_trim = "lock region0; store region0 0 input; x = call trim input; lock region2; "
   + "store region2 0 x; y = load region0 0; y = y + x; return y"
 
 // A script that never returns: it spins or faults, with whatever locks it has.
@@ -49,7 +45,7 @@ test "steering gets its exact answer in time, whatever its own and other add-ons
 
   // Only its allowance stops an add-on that nobody is waiting for, so steering's own have one.
   allowance = Allowance { ticks: 1 + rng.below(40) }
-  own = [routine(edit kernel, "trim", trim), routine(edit kernel, "steer", steer)]
+  own = [routine(edit kernel, "trim", trim), routine(edit kernel, "steer", steer_and_trim)]
   for each in own {
     if rng.chance(0.7) {
       kernel.install(each, "own", faulty_script(edit rng), allowance)
@@ -100,9 +96,9 @@ test "steering that meets a hog at each of its locks waits one time limit for ea
 
   // It asks for the wheel at tick 3, and for the boom at tick 18.
   expect finish(edit kernel) == [
-    "tick 13: task 1 aborted and disabled a+ in a, line 4: {too_long} wheel",
+    "tick 13: task 1 aborted and disabled a+ in a, line 4: {hogged("wheel")}",
     "tick 16: task 1 finished with 0",
-    "tick 48: task 2 aborted and disabled b+ in b, line 4: {too_long} boom",
+    "tick 48: task 2 aborted and disabled b+ in b, line 4: {hogged("boom")}",
     "tick 49: task 2 finished with 0",
     "tick 52: task 3 finished with 3",
   ]
@@ -117,7 +113,7 @@ test "steering behind a built-in script that waits for a hog is freed by the whe
 
   // Task 2 has the wheel, which task 3 wants, and asks for the boom at tick 6.
   expect finish(edit kernel) == [
-    "tick 16: task 1 aborted map+ in map, line 4: it blocked the holder of wheel for too long",
+    "tick 16: task 1 aborted map+ in map, line 4: {blocked("wheel")}",
     "tick 19: task 1 finished with 0",
     "tick 20: task 2 finished with 3",
     "tick 25: task 3 finished with 3",
@@ -142,9 +138,9 @@ test "steering's own add-on is aborted as it waits, if it's keeping another task
 
   // The boom's timer stops when its only waiter is aborted, and starts again at tick 21.
   expect finish(edit kernel) == [
-    "tick 13: task 2 aborted and disabled steer+ in steer, line 3: {too_long} wheel",
+    "tick 13: task 2 aborted and disabled steer+ in steer, line 3: {hogged("wheel")}",
     "tick 17: task 3 finished with 1",
-    "tick 51: task 1 aborted and disabled map+ in map, line 4: {too_long} boom",
+    "tick 51: task 1 aborted and disabled map+ in map, line 4: {hogged("boom")}",
     "tick 52: task 1 finished with 0",
     "tick 55: task 2 finished with 3",
   ]

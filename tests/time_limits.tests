@@ -1,10 +1,10 @@
 import evict { Kernel, Settings }
 
-import ./helpers { extended, finish, kernel_with_wheel_and_log, pause, routine }
+import ./helpers {
+  extended, finish, hogged, kernel_with_wheel_and_log, pause, routine, spin, wheel_hog,
+}
 
-const hog = "lock wheel; store wheel 0 99; spin:; goto spin"
-const steer = "lock wheel; x = load wheel 0; return x"
-const too_long = "it kept a task waiting too long for wheel"
+const read_wheel = "lock wheel; x = load wheel 0; return x"
 
 fn kernel_with_wheel(turn: Size = 4) -> Kernel {
   var kernel = Kernel(Settings { turn })
@@ -21,13 +21,13 @@ test "an add-on may hold a lock for as long as nobody waits for it" {
 
 test "a hog is aborted one time limit after a task begins to wait, whatever the turns are" {
   var kernel = kernel_with_wheel(each(1, 4, 100))
-  kernel.start(extended(edit kernel, "map", "", hog), 0)
+  kernel.start(extended(edit kernel, "map", "", wheel_hog), 0)
   expect kernel.run(99).is_empty()
-  kernel.start(routine(edit kernel, "steer", steer), 0)
+  kernel.start(routine(edit kernel, "steer", read_wheel), 0)
 
   // The hog's turn ends at tick 100, and steering asks for the lock in the next.
   events = finish(edit kernel)
-  expect events[0] == "tick 111: task 1 aborted and disabled map+ in map, line 4: {too_long}"
+  expect events[0] == "tick 111: task 1 aborted and disabled map+ in map, line 4: {hogged("wheel")}"
   expect events.any(event => event.ends_with("task 2 finished with 1"))
 }
 
@@ -35,7 +35,7 @@ test "an add-on that lets go on the last tick of the limit is spared" {
   (extra, disabled) = each(("", 0), ("x = 0", 1))
   var kernel = kernel_with_wheel(turn: 1)
   kernel.start(extended(edit kernel, "map", "", "lock wheel; {pause(4)}; {extra}; return 0"), 0)
-  kernel.start(routine(edit kernel, "steer", steer), 0)
+  kernel.start(routine(edit kernel, "steer", read_wheel), 0)
   _ = finish(edit kernel)
   expect kernel.disabled_add_ons().size == disabled
 }
@@ -43,19 +43,19 @@ test "an add-on that lets go on the last tick of the limit is spared" {
 test "a built-in script has no time limit" {
   var kernel = kernel_with_wheel()
   kernel.start(routine(edit kernel, "slow", "lock wheel; {pause(100)}"), 0)
-  kernel.start(routine(edit kernel, "steer", steer), 0)
+  kernel.start(routine(edit kernel, "steer", read_wheel), 0)
   expect kernel.run(1000).map(event => event.what) == [:finished(0), :finished(1)]
 }
 
 test "an add-on can't hide behind its built-in caller's lock, nor is it blamed for that caller" {
   var kernel = kernel_with_wheel()
-  _ = extended(edit kernel, "map", "", hog)
+  _ = extended(edit kernel, "map", "", wheel_hog)
   kernel.start(routine(edit kernel, "slow", "lock wheel; {pause(20)}; x = call map 0"), 0)
-  kernel.start(routine(edit kernel, "steer", steer), 0)
+  kernel.start(routine(edit kernel, "steer", read_wheel), 0)
 
   // The add-on begins at tick 44.
   expect finish(edit kernel)[0]
-    == "tick 54: task 1 aborted and disabled map+ in map, line 4: {too_long}"
+    == "tick 54: task 1 aborted and disabled map+ in map, line 4: {hogged("wheel")}"
 }
 
 test "an add-on that's called over and over under its caller's lock gets one time limit in all" {
@@ -63,11 +63,11 @@ test "an add-on that's called over and over under its caller's lock gets one tim
   _ = extended(edit kernel, "ready", "return 1", "return 0")
   poll = "lock wheel; again:; x = call ready 0; if x == 0 goto again"
   kernel.start(routine(edit kernel, "poll", poll), 0)
-  kernel.start(routine(edit kernel, "steer", steer), 0)
+  kernel.start(routine(edit kernel, "steer", read_wheel), 0)
 
   // From tick 3, there's a call every three ticks, and each takes one. Ten use up the limit.
   expect kernel.run(1000).map(event => "{event}") == [
-    "tick 33: task 1 aborted and disabled ready+ in ready, line 1: {too_long}",
+    "tick 33: task 1 aborted and disabled ready+ in ready, line 1: {hogged("wheel")}",
     "tick 36: task 1 finished with 0",
     "tick 38: task 2 finished with 1",
   ]
@@ -93,34 +93,34 @@ test "a call that's aborted for an empty heap still uses up time, at each of its
   script = "lock boom; lock wheel; lock log; {"x = call note 0; ".repeat(5)}"
   kernel.start(routine(edit kernel, "plan", script), 0)
   _ = kernel.run(3)
-  kernel.start(routine(edit kernel, "steer", steer), 0)
+  kernel.start(routine(edit kernel, "steer", read_wheel), 0)
   expect finish(edit kernel)[..3] == [
     "tick 9: task 1 aborted note+ in note, line 5: the heap had no free block",
     "tick 15: task 1 aborted note+ in note, line 5: the heap had no free block",
-    "tick 19: task 1 aborted and disabled note+ in note, line 4: {too_long}",
+    "tick 19: task 1 aborted and disabled note+ in note, line 4: {hogged("wheel")}",
   ]
 }
 
 test "the add-on that's blamed is the one that has the lock now" {
   (outer, inner, blamed) = each(
-    ("x = call inner 0", hog, "inner+"),
-    ("lock wheel; x = call inner 0", hog, "outer+"),
-    ("x = call inner 0; spin:; goto spin", "lock wheel; store wheel 0 99", "outer+"),
+    ("x = call inner 0", wheel_hog, "inner+"),
+    ("lock wheel; x = call inner 0", wheel_hog, "outer+"),
+    ("x = call inner 0; {spin}", "lock wheel; store wheel 0 99", "outer+"),
   )
 
   var kernel = kernel_with_wheel()
   _ = extended(edit kernel, "inner", "", inner)
   kernel.start(extended(edit kernel, "outer", "", outer), 0)
-  kernel.start(routine(edit kernel, "steer", steer), 0)
+  kernel.start(routine(edit kernel, "steer", read_wheel), 0)
   expect finish(edit kernel).any(event => event.ends_with("task 2 finished with 1"))
   expect kernel.disabled_add_ons() == [blamed]
 }
 
 test "each holder in a queue gets a time limit of its own" {
   var kernel = kernel_with_wheel()
-  kernel.start(extended(edit kernel, "map", "", hog), 0)
+  kernel.start(extended(edit kernel, "map", "", wheel_hog), 0)
   kernel.start(extended(edit kernel, "brief", "", "lock wheel; {pause(3)}"), 0)
-  kernel.start(routine(edit kernel, "steer", steer), 0)
+  kernel.start(routine(edit kernel, "steer", read_wheel), 0)
   _ = finish(edit kernel)
   expect kernel.disabled_add_ons() == ["map+"]
 }
@@ -134,7 +134,7 @@ test "a deadlock costs one add-on, and the other survives because its waiter has
     0,
   )
   expect finish(edit kernel) == [
-    "tick 13: task 2 aborted and disabled b+ in b, line 2: it kept a task waiting too long for boom",
+    "tick 13: task 2 aborted and disabled b+ in b, line 2: {hogged("boom")}",
     "tick 14: task 2 finished with 3",
     "tick 15: task 1 finished with 2",
   ]
@@ -145,7 +145,7 @@ test "steering survives a deadlock with an add-on, whichever of them completes i
   _ = kernel.add_region("boom", [], time_limit: 10)
   var routines = [
     extended(edit kernel, "map", "", "lock wheel; lock boom"),
-    routine(edit kernel, "steer", "lock boom; {steer}"),
+    routine(edit kernel, "steer", "lock boom; {read_wheel}"),
   ]
 
   if each(false, true) { routines.reverse() }
