@@ -1,28 +1,33 @@
-import evict { BadIndex, Event, Kernel, Priority, Region, Settings }
+import evict { Allowance, BadIndex, Event, Fault, Kernel, Priority, Reason, Region, Settings }
 import random
 
 import ./model { AddOn, Model, Routine }
-import ./scripts {
-  add_regions, random_allowance, random_script, scratch_script, source, tangled_script,
-  tight_allowance, visible_data,
-}
+import ./scripts { Style, add_regions, random_allowance, source, tight_allowance, visible_data }
 
 const routines = 5
 
-fn any_script(
-  edit rng: random.Rng,
-  is_tangled: Bool,
-  uses_scratch: Bool,
-  callable: Size,
-  may_loop: Bool,
-) -> List<scripts.Statement> {
-  if uses_scratch {
-    scratch_script(edit rng, callable)
-  } else if is_tangled {
-    tangled_script(edit rng, callable, may_loop)
-  } else {
-    random_script(edit rng, callable, may_loop)
-  }
+// What a comparison draws. Its scripts are all of one style, and its limits are chosen to suit
+// that.
+data Trial {
+  style: Style,
+  // Whether tasks have priorities and deadlines.
+  is_hurried: Bool = false,
+  sets_words: Bool = false,
+}
+
+// Scratch scripts need room to allocate, and tangled ones need time for chains to form.
+table most_blocks(style: Style) -> Size {
+  :scratch => 30
+  else     => 6
+}
+
+table longest_limit(style: Style) -> Size {
+  :tangled => 40
+  else     => 15
+}
+
+fn any_allowance(edit rng: random.Rng, style: Style) -> Allowance {
+  if style is :tangled { tight_allowance(edit rng) } else { random_allowance(edit rng) }
 }
 
 // It tends to rise with the number of unfinished tasks, so that holders are often interrupted.
@@ -43,25 +48,19 @@ fn set_any_word(edit rng: random.Rng, edit kernel: Kernel, edit plain: Model, re
 }
 
 // Makes the same random calls of the kernel and the model, and compares all that a user can see.
-// In a hurried run, tasks have priorities and deadlines.
-fn compare(
-  seed: Int,
-  is_tangled: Bool,
-  is_hurried: Bool = false,
-  sets_words: Bool = false,
-  uses_scratch: Bool = false,
-) -> List<Event> {
+fn compare(seed: Int, trial: Trial) -> List<Event> {
+  Trial { style, is_hurried, sets_words } = trial
   var rng = random.new(seed)
   turn = 1 + rng.below(6)
-  blocks: Size = 1 + rng.below(if uses_scratch { 30 } else { 6 })
-  longest = if is_tangled { 40 } else { 15 }
-  time_limits: List<Size> = List.filled_by(scripts.regions, _ => 1 + rng.below(longest))
+  blocks: Size = 1 + rng.below(most_blocks(style))
+  time_limits: List<Size> =
+    List.filled_by(scripts.regions, _ => 1 + rng.below(longest_limit(style)))
   reserve: Size = rng.below(3)
   var kernel = Kernel(Settings { turn, blocks, block_words: scripts.block_words, reserve })
   var plain = Model(turn, time_limits, blocks, reserve), history = List<Event>()
   regions = add_regions(edit kernel, time_limits)
   handles = List.filled_by(routines, i => {
-    built_in = any_script(edit rng, is_tangled, uses_scratch, i, may_loop: false)
+    built_in = style.draw(edit rng, i, may_loop: false)
     plain.routines.push(Routine { built_in })
     kernel.add_routine("routine{i}", source(built_in))
   })
@@ -70,8 +69,8 @@ fn compare(
     i = rng.below(routines)
     match if round < 8 { 0 } else { rng.below(20) } {
       0..=2 => {
-        script = any_script(edit rng, is_tangled, uses_scratch, routines, may_loop: true)
-        allowance = if is_tangled { tight_allowance(edit rng) } else { random_allowance(edit rng) }
+        script = style.draw(edit rng, routines, may_loop: true)
+        allowance = any_allowance(edit rng, style)
         add_on = AddOn { name: "add_on{round}", script, allowance }
         kernel.install(handles[i], add_on.name, source(script), add_on.allowance)
         plain.routines[i].add_on = plain.add_ons.size
@@ -119,46 +118,69 @@ fn compare(
 }
 
 test "the kernel agrees with a plain one that has no undo log" (seed: u32) {
-  _ = compare(seed, is_tangled: false)
+  _ = compare(seed, Trial { style: :random })
 }
 
 test "they agree on scripts that nest deeply and wait in chains" (seed: u32) {
-  _ = compare(seed, is_tangled: true)
+  _ = compare(seed, Trial { style: :tangled })
 }
 
-test "they agree on tasks with priorities and deadlines" (seed: u32, is_tangled: Bool) {
-  _ = compare(seed, is_tangled, is_hurried: true)
+test "they agree on tasks with priorities and deadlines" (seed: u32) {
+  _ = compare(seed, Trial { style: each(:random, :tangled), is_hurried: true })
 }
 
-test "they agree when the program sets words" (seed: u32, is_tangled: Bool, is_hurried: Bool) {
-  _ = compare(seed, is_tangled, is_hurried, sets_words: true)
+test "they agree when the program sets words" (seed: u32, is_hurried: Bool) {
+  _ = compare(seed, Trial { style: each(:random, :tangled), is_hurried, sets_words: true })
 }
 
 test "they agree on the blocks that failed tasks give back" (seed: u32, is_hurried: Bool) {
-  _ = compare(seed, is_tangled: false, is_hurried: is_hurried, uses_scratch: true)
+  _ = compare(seed, Trial { style: :scratch, is_hurried })
 }
 
-test "those comparisons reach every kind of abort" {
+// The reasons that random and tangled scripts can be aborted for, if no task has a deadline.
+const reachable: List<Reason> = [
+  :fault(:division_by_zero),
+  :fault(:not_locked),
+  :fault(:out_of_bounds),
+  :fault(:bad_block),
+  :fault(:out_of_memory),
+  :out_of_ticks,
+  :undo_log_full,
+  :too_many_blocks,
+  :hogged_lock("region0"),
+  :hogged_lock("region1"),
+  :hogged_lock("region2"),
+  :blocked_holder("region0"),
+  :blocked_holder("region1"),
+  :blocked_holder("region2"),
+  :caller_aborted,
+  :disabled_elsewhere,
+  :exhausted_caller(:ticks),
+  :exhausted_caller(:changes),
+  :exhausted_by_callee,
+]
+
+test "those comparisons reach every kind of abort, and a deadlock of built-in scripts" {
   set_time_limit(120s)
-  var reasons = Set<Text>()
+  var reasons = List<Reason>(), failures = List<Fault>()
   for seed in 0..100 {
-    for event in compare(seed, is_tangled: false) + compare(seed, is_tangled: true) {
-      if event.what is :aborted(abort) { reasons.add("{abort.reason}") }
-      if event.what is :failed(failure) and failure.fault is :deadlock { reasons.add("deadlock") }
+    for event in compare(seed, Trial { style: :random })
+        + compare(seed, Trial { style: :tangled }) {
+      if event.what is :aborted(abort) { reasons.push_unique(abort.reason) }
+      if event.what is :failed(failure) { failures.push_unique(failure.fault) }
     }
   }
 
-  // Five faults, three allowances, three locks that are hogged or whose holders are blocked, an
-  // aborted caller, a call of a disabled add-on, two allowances that a callee used up, its caller,
-  // and a deadlock of built-in scripts.
-  expect reasons.size == 20
+  expect reachable.filter(reason => not reasons.has(reason)) == []
+  expect reasons.filter(reason => not reachable.has(reason)) == []
+  expect failures.has(:deadlock)
 }
 
 test "with deadlines, they reach aborts in the overdue task and in others, beside the time limits" {
   set_time_limit(120s)
   var kinds = Set<Text>()
   for seed in 0..50 {
-    for event in compare(seed, is_tangled: true, is_hurried: true) {
+    for event in compare(seed, Trial { style: :tangled, is_hurried: true }) {
       :aborted(abort) = event.what else continue
       match abort.reason {
         :overdue_task(task) => kinds.add(if task == event.task { "own" } else { "in the way" })
@@ -169,5 +191,5 @@ test "with deadlines, they reach aborts in the overdue task and in others, besid
     }
   }
 
-  expect kinds.size == 4
+  expect kinds.keys().sorted() == ["blocked", "hog", "in the way", "own"]
 }

@@ -25,6 +25,17 @@ pub type Statement =
   | call(Size, Size, Value)
   | finish(Value)
 
+// Which of random_script, tangled_script and scratch_script draws a script.
+pub type Style = random | tangled | scratch
+
+pub fn Style.draw(self, edit rng: Rng, callable: Size, may_loop: Bool) -> List<Statement> {
+  match self {
+    :random => random_script(edit rng, callable, may_loop)
+    :tangled => tangled_script(edit rng, callable, may_loop)
+    :scratch => scratch_script(edit rng, callable)
+  }
+}
+
 // The script may call the routines below callable. It only jumps backward if it may loop.
 pub fn random_script(
   edit rng: Rng,
@@ -83,7 +94,7 @@ pub fn tangled_script(edit rng: Rng, callable: Size, may_loop: Bool) -> List<Sta
 }
 
 // Like random_script, but it's mostly about blocks, and often divides by zero before it returns.
-pub fn scratch_script(edit rng: Rng, callable: Size) -> List<Statement> {
+fn scratch_script(edit rng: Rng, callable: Size) -> List<Statement> {
   var region = rng.below(regions)
   var script: List<Statement> = [:lock(region)]
   for _ in 0..1 + rng.below(7) {
