@@ -1,14 +1,50 @@
 // What must never happen, whatever the add-ons do. These tests know nothing of how aborts are
 // decided.
-import evict { Allowance, Event, Kernel, Settings }
-import random
+import evict { Allowance, Event, Kernel, Routine, Settings, Ticks }
+import random { Rng }
 
-import ./helpers { finish, padded, routine, unlimited }
+import ./helpers { finish, lines, padded, routine, spin, unlimited }
 import ./scripts {
-  Statement, add_regions, random_allowance, random_script, source, tangled_script, visible_data,
+  Style, add_regions, random_allowance, random_script, source, tangled_script, visible_data,
 }
 
 const routines = 4
+
+// Steering needs region0, whose time limit is the only one that can run out. The routines' built-in
+// scripts do nothing.
+fn steering_kernel(settings: Settings, time_limit: Ticks) -> (Kernel, List<Routine>) {
+  var kernel = Kernel(settings)
+  _ = add_regions(edit kernel, [time_limit, 1_000_000, 1_000_000])
+  added = List.filled_by(routines, i => kernel.add_routine("routine{i}", ""))
+  (kernel, added)
+}
+
+// Every time limit is short, and the routines' built-in scripts wait for each other in chains.
+fn tangled_kernel(edit rng: Rng) -> (Kernel, List<Routine>) {
+  var kernel = Kernel(Settings { turn: 1 + rng.below(6) })
+  _ = add_regions(edit kernel, List.filled_by(3, _ => 1 + rng.below(20)))
+  added = List.filled_by(routines, i => {
+    kernel.add_routine("routine{i}", source(tangled_script(edit rng, i, may_loop: false)))
+  })
+
+  (kernel, added)
+}
+
+// Installs a drawn add-on, which may loop and call any routine.
+fn install_any(
+  edit rng: Rng,
+  edit kernel: Kernel,
+  at: Routine,
+  style: Style,
+  allowance: Allowance,
+) {
+  kernel.install(at, "any", source(style.draw(edit rng, routines, may_loop: true)), allowance)
+}
+
+// Whether the task finishes with 7, as steering does, within this many ticks.
+fn steers_within(edit kernel: Kernel, task: evict.TaskId, ticks: Size) -> Bool {
+  kernel.run(ticks).any(event => event.task == task and event.what == :finished(7))
+}
 
 fn abort_side_by_side(seed: Int) {
   var rng = random.new(seed)
@@ -66,10 +102,8 @@ test "no add-on can stall steering, however large its allowance" (seed: u32) {
   var rng = random.new(seed)
   turn = 1 + rng.below(8)
   time_limit = 1 + rng.below(20)
-  var kernel = Kernel(Settings { turn })
-  _ = add_regions(edit kernel, [time_limit, 1_000_000, 1_000_000])
+  var (kernel, others) = steering_kernel(Settings { turn }, time_limit)
   steer = routine(edit kernel, "steer", "lock region0; store region0 0 input; return input")
-  others = List.filled_by(routines, i => kernel.add_routine("routine{i}", ""))
 
   // Each ends by spinning, with whatever locks it has.
   for other in others {
@@ -84,8 +118,7 @@ test "no add-on can stall steering, however large its allowance" (seed: u32) {
 
   // Each other task may hold the lock for one time limit, and have a turn before each of steering's
   // three instructions.
-  events = kernel.run(routines * time_limit + 3 * (routines * turn + 1))
-  expect events.any(event => event.task == task and event.what == :finished(7))
+  expect steers_within(edit kernel, task, routines * time_limit + 3 * (routines * turn + 1))
 }
 
 test "an add-on costs steering one time limit at most, however often it's called" (seed: u32) {
@@ -93,13 +126,11 @@ test "an add-on costs steering one time limit at most, however often it's called
   time_limit = 1 + rng.below(20)
 
   // With so few blocks, some add-ons are aborted for an empty heap, and stay enabled.
-  var kernel = Kernel(Settings { turn: 1, blocks: rng.below(3), block_words: 2 })
-  _ = add_regions(edit kernel, [time_limit, 1_000_000, 1_000_000])
-  callees = List.filled_by(routines, i => kernel.add_routine("routine{i}", ""))
+  settings = Settings { turn: 1, blocks: rng.below(3), block_words: 2 }
+  var (kernel, callees) = steering_kernel(settings, time_limit)
   add_ons = 1 + rng.below(routines)
   for callee in callees[..add_ons] {
-    script = source(random_script(edit rng, routines, may_loop: true))
-    kernel.install(callee, "any", script, unlimited)
+    install_any(edit rng, edit kernel, callee, :random, unlimited)
   }
 
   calls = List.filled_by(rng.below(60), _ => "x = call routine{rng.below(add_ons)} {rng.below(3)}")
@@ -107,20 +138,16 @@ test "an add-on costs steering one time limit at most, however often it's called
   task = kernel.start(routine(edit kernel, "steer", "lock region0; return 7"), 0)
 
   // With no add-ons, each call would take two ticks, and each task two more.
-  events = kernel.run(2 * calls.size + 4 + add_ons * time_limit)
-  expect events.any(event => event.task == task and event.what == :finished(7))
+  expect steers_within(edit kernel, task, 2 * calls.size + 4 + add_ons * time_limit)
 }
 
 test "no add-on can stall steering by blocking the built-in scripts in its way" (seed: u32) {
   var rng = random.new(seed)
   turn = 1 + rng.below(8)
   time_limit = 1 + rng.below(20)
-  var kernel = Kernel(Settings { turn })
-  _ = add_regions(edit kernel, [time_limit, 1_000_000, 1_000_000])
-  others = List.filled_by(routines, i => kernel.add_routine("routine{i}", ""))
+  var (kernel, others) = steering_kernel(Settings { turn }, time_limit)
   for other in others {
-    script = source(tangled_script(edit rng, routines, may_loop: true))
-    kernel.install(other, "any", script, unlimited)
+    install_any(edit rng, edit kernel, other, :tangled, unlimited)
   }
 
   hogs = 1 + rng.below(6)
@@ -133,22 +160,16 @@ test "no add-on can stall steering by blocking the built-in scripts in its way" 
 
   // Each add-on may block the upper script for one time limit, and hold steering's lock for one in
   // each task. Every other task may have a turn before each of the nine built-in instructions.
-  events = kernel.run(routines * (1 + hogs) * time_limit + 9 * ((hogs + 2) * turn + 1))
-  expect events.any(event => event.task == task and event.what == :finished(7))
+  ticks = routines * (1 + hogs) * time_limit + 9 * ((hogs + 2) * turn + 1)
+  expect steers_within(edit kernel, task, ticks)
 }
 
 test "a busy higher priority that wants no lock only puts off what others do" (seed: u32) {
   var rng = random.new(seed)
-  var kernel = Kernel(Settings { turn: 1 + rng.below(6) })
-  _ = add_regions(edit kernel, List.filled_by(3, _ => 1 + rng.below(20)))
-  others = List.filled_by(routines, i => {
-    kernel.add_routine("routine{i}", source(tangled_script(edit rng, i, may_loop: false)))
-  })
-
+  var (kernel, others) = tangled_kernel(edit rng)
   for other in others {
-    script = source(tangled_script(edit rng, routines, may_loop: true))
     if rng.chance(0.7) {
-      kernel.install(other, "any", script, Allowance { ticks: 60 })
+      install_any(edit rng, edit kernel, other, :tangled, Allowance { ticks: 60 })
     }
   }
 
@@ -182,8 +203,9 @@ test "once steering is overdue, no add-on costs it a tick, whatever the limits a
   ]
 
   for each in all {
-    script = source(tangled_script(edit rng, routines, may_loop: true))
-    if rng.chance(0.7) { kernel.install(each, "any", script, unlimited) }
+    if rng.chance(0.7) {
+      install_any(edit rng, edit kernel, each, :tangled, unlimited)
+    }
   }
 
   others = 1 + rng.below(4)
@@ -202,14 +224,9 @@ test "once steering is overdue, no add-on costs it a tick, whatever the limits a
 
 test "any Int is a deadline, and one that has passed is the same as 0" (seed: u32, deadline: Int) {
   var rng = random.new(seed)
-  var kernel = Kernel(Settings { turn: 1 + rng.below(6) })
-  _ = add_regions(edit kernel, List.filled_by(3, _ => 1 + rng.below(20)))
-  all = List.filled_by(routines, i => {
-    kernel.add_routine("routine{i}", source(tangled_script(edit rng, i, may_loop: false)))
-  })
-
+  var (kernel, all) = tangled_kernel(edit rng)
   for each in all {
-    kernel.install(each, "any", source(tangled_script(edit rng, routines, may_loop: true)))
+    install_any(edit rng, edit kernel, each, :tangled, Allowance {})
     kernel.start(each, 0, priority: rng.below(2))
     _ = kernel.run(rng.below(6))
   }
@@ -228,7 +245,7 @@ test "no task's work is lost when it shares data with add-ons that abort" (seed:
   add = "lock total; x = load total 0; x = x + input; store total 0 x; unlock total"
   for i in 0..8 {
     added = routine(edit kernel, "add{i}", add)
-    ending = rng.choice(["return 0", "x = 1 / 0", "spin:\ngoto spin"]) else panic("there are three")
+    ending = rng.choice(["return 0", "x = 1 / 0", lines(spin)]) else panic("there are three")
     kernel.install(added, "add{i}", "x = call add{rng.below(i + 1)} input\n{ending}")
     kernel.start(added, 1 << (4 * i))
   }
@@ -245,7 +262,7 @@ test "no abort loses a reading, or shows a script an older value in its place" (
   // Each add-on spoils the word, may call an earlier one, and never returns.
   for i in 0..6 {
     added = routine(edit kernel, "read{i}", read)
-    ending = rng.choice(["x = 1 / 0", "spin:\ngoto spin"]) else panic("there are two")
+    ending = rng.choice(["x = 1 / 0", lines(spin)]) else panic("there are two")
     spoil = "lock gps\nstore gps 0 -1\nx = call read{rng.below(i + 1)} 0\nstore gps 0 -2"
     kernel.install(added, "spoil{i}", "{spoil}\n{ending}", Allowance { ticks: 1 + rng.below(30) })
     kernel.start(added, 0, priority: rng.below(2), deadline: rng.below(100))
@@ -298,7 +315,7 @@ const statements: List<Text> = [
   "store R V V V", "X = allocate R", "free R V", "X = call goto V",
 ]
 
-fn odd_word(edit rng: random.Rng, kind: Str) -> Text {
+fn odd_word(edit rng: Rng, kind: Str) -> Text {
   choices = match kind {
     "X" => "input lock allocate"
     "V" => "input lock allocate 0 1 -1 9223372036854775807 -9223372036854775808"
