@@ -1,6 +1,6 @@
 import evict { Allowance, Kernel, Region, Settings }
 
-import ./helpers { extended, finish, pause, routine }
+import ./helpers { extended, finish, kernel_with_wheel_and_log, pause, routine }
 
 const make = "lock log; b = allocate log; store log b 1 input; return b"
 
@@ -105,4 +105,33 @@ test "a nested abort doesn't cancel what its caller freed" {
   expect finish(edit kernel).size == 3
   expect kernel.free_blocks() == 3
     and [0, 1, 4].all(block => kernel.block_word(log, block, 0) is none)
+}
+
+test "a block that an add-on has freed counts against it until it commits" {
+  var (kernel, _, _) = kernel_with_wheel_and_log()
+  script = "lock log{"; b = allocate log; free log b".repeat(9)}"
+  kernel.start(extended(edit kernel, "churn", "return 0", script), 0)
+  expect finish(edit kernel) == [
+    "tick 18: task 1 aborted and disabled churn+ in churn, line 18: "
+      + "it already had all the blocks that it's allowed",
+    "tick 19: task 1 finished with 0",
+  ]
+
+  expect kernel.free_blocks() == 256
+}
+
+test "leaked blocks outlive their add-on, until a script frees them" {
+  var (kernel, _, _) = kernel_with_wheel_and_log()
+  leak = extended(edit kernel, "leak", "return 0", "lock log; b = allocate log; return b")
+  for _ in 0..3 { kernel.start(leak, 0) }
+  expect finish(edit kernel) == [
+    "tick 3: task 1 finished with 1",
+    "tick 6: task 2 finished with 2",
+    "tick 9: task 3 finished with 3",
+  ]
+
+  kernel.uninstall(leak)
+  expect kernel.free_blocks() == 253
+  kernel.start(routine(edit kernel, "drop", "lock log; free log 2; return 0"), 0)
+  expect finish(edit kernel) == ["tick 12: task 4 finished with 0"] and kernel.free_blocks() == 254
 }

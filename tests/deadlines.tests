@@ -152,6 +152,21 @@ test "an add-on in a task of a higher priority is spared" {
   ]
 }
 
+test "so is an add-on of a lower priority that the spared one is waiting for" {
+  var (kernel, _, _) = kernel_with_wheel_and_log()
+  kernel.start(extended(edit kernel, "stuck", "return 0", "lock log; {spin}"), 0)
+  expect kernel.run(2).is_empty()
+  map = extended(edit kernel, "map", "return 0", "lock wheel; lock log; return 1")
+  kernel.start(map, 0, priority: 2)
+  kernel.start(routine(edit kernel, "steer", steer), 0, priority: 1, deadline: 5)
+  expect finish(edit kernel) == [
+    "tick 1002: task 1 aborted and disabled stuck+ in stuck, line 3: it ran out of ticks",
+    "tick 1003: task 2 finished with 1",
+    "tick 1005: task 3 finished with 7",
+    "tick 1006: task 1 finished with 0",
+  ]
+}
+
 test "it's the task's own priority that spares an add-on, and not its urgency" {
   var (kernel, _, _) = kernel_with_wheel_and_log()
   kernel.start(extended(edit kernel, "map", "", log_hog), 0)

@@ -96,3 +96,17 @@ test "an add-on that's disabled after it was replaced loses its other calls, but
   expect events[1].ends_with("task 2 aborted r+ in r, line 2: {elsewhere}")
   expect events[4].ends_with("task 3 finished with 2") and kernel.disabled_add_ons().is_empty()
 }
+
+test "uninstalling doesn't stop a stuck call, which then leaves nothing listed as disabled" {
+  var kernel = Kernel()
+  stuck = extended(edit kernel, "stuck", "return 0", spin)
+  kernel.start(stuck, 0)
+  expect kernel.run(5).is_empty()
+  kernel.uninstall(stuck)
+  expect finish(edit kernel) == [
+    "tick 1000: task 1 aborted and disabled stuck+ in stuck, line 2: it ran out of ticks",
+    "tick 1001: task 1 finished with 0",
+  ]
+
+  expect kernel.disabled_add_ons().is_empty()
+}

@@ -1,7 +1,7 @@
 // The program sets words itself, as it would to hand in a sensor's readings.
 import evict { Allowance, BadIndex, Kernel, Region }
 
-import ./helpers { extended, finish, routine }
+import ./helpers { extended, finish, kernel_with_wheel_and_log, routine }
 
 fn kernel_with_gps() -> (Kernel, Region) {
   var kernel = Kernel()
@@ -128,4 +128,15 @@ test "a store that a reading replaced still counts as a change, and still keeps 
     and event.what is :aborted(abort)
     and abort.reason is :undo_log_full
   expect words(kernel, gps) == [0, 42, 0]
+}
+
+test "a store that was worked out from an earlier load replaces a reading" {
+  var (kernel, wheel, _) = kernel_with_wheel_and_log()
+  kernel.set_word(wheel, 0, 10)
+  bump = "lock wheel; x = load wheel 0; x = x + 1; store wheel 0 x; return x"
+  kernel.start(extended(edit kernel, "bump", "return 0", bump), 0)
+  expect kernel.run(2).is_empty()
+  kernel.set_word(wheel, 0, 500)
+  expect kernel.word(wheel, 0) == 500
+  expect finish(edit kernel) == ["tick 5: task 1 finished with 11"] and kernel.word(wheel, 0) == 11
 }

@@ -1,6 +1,6 @@
 import evict { BadName, BadScript, Kernel, Settings }
 
-import ./helpers { finish, routine }
+import ./helpers { endings, finish, padded, routine }
 
 const count_down = "again:; input = input - 1; if input > 0 goto again"
 
@@ -63,4 +63,15 @@ test "a routine that's refused leaves its name free" {
   _ = kernel.add_routine("a", "")
   expect kernel.add_routine("a", "") fails BadName.taken("a")
   expect kernel.add_routine("a b", "") fails BadName.misspelled("a b")
+}
+
+test "a new task joins the back of the round as it then stands" {
+  var kernel = Kernel()
+  long = routine(edit kernel, "long", padded("", 20))
+  for _ in 0..2 { kernel.start(long, 0) }
+  expect kernel.run(10).is_empty()
+  kernel.start(routine(edit kernel, "short", padded("", 10)), 0)
+
+  // The turns go to tasks 1, 2, 1, 3 and 2.
+  expect endings(edit kernel) == [(1, 30), (3, 40), (2, 50)]
 }

@@ -165,3 +165,18 @@ test "other tasks' turns can use up all of a sound add-on's time limit" {
   _ = finish(edit kernel)
   expect kernel.disabled_add_ons() == ["sound+"]
 }
+
+test "an add-on answers for a lock that its built-in callee took to make a change" {
+  var (kernel, wheel, _) = kernel_with_wheel_and_log()
+  steering = routine(edit kernel, "steer", "lock wheel; store wheel 0 input; return 7")
+  script = "x = call steer 45; {"x = 1; ".repeat(40)}return 1"
+  kernel.start(extended(edit kernel, "turn", "return 0", script), 0)
+  kernel.start(steering, 8)
+  expect finish(edit kernel) == [
+    "tick 31: task 1 aborted and disabled turn+ in turn, line 28: {hogged("wheel")}",
+    "tick 33: task 2 finished with 7",
+    "tick 34: task 1 finished with 0",
+  ]
+
+  expect kernel.word(wheel, 0) == 8
+}
