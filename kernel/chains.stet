@@ -81,7 +81,7 @@ fn Core.charge_stalls(edit self, began: Int) {
 
 // An abort can hand its lock to another call that has no time left, so each is followed by a new
 // look.
-fn Core.abort_overdue_stalls(edit self) {
+fn Core.abort_expired_stalls(edit self) {
   // Each add-on's own locks have been dealt with.
   proved require @is_sound() and @is_up_to_date()
   claim @is_sound() and none_outstays(@tasks, @memory.areas)
@@ -90,8 +90,8 @@ fn Core.abort_overdue_stalls(edit self) {
     invariant @is_sound()
 
     @stalls = @find_stalls()
-    overdue = @stalls.filter(each => @time_left_for(each) == 0)
-    stall = overdue.min_by(each => each.region) else return @forget_old_chains()
+    expired = @stalls.filter(each => @time_left_for(each) == 0)
+    stall = expired.min_by(each => each.region) else return @forget_old_chains()
     @abort(stall.task, stall.level, :blocked_holder(@memory.areas[stall.region].name))
   }
 }

@@ -157,5 +157,5 @@ fn Core.abort_for_deadline(edit self, index: Size, level: Size, overdue: Size) {
 
   // That can hand a lock to a call that has no time left, which goes before the next deadline's.
   proof @stalls_are_watched()
-  if not @chained.is_empty() { @abort_overdue_stalls() }
+  if not @chained.is_empty() { @abort_expired_stalls() }
 }

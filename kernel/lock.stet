@@ -103,8 +103,9 @@ pub fn Lock.stop_waiting(edit self, task: Size) {
   }
 }
 
-// Returns the time by which an add-on that began at this time has to be out of the way.
-pub fn Lock.deadline(self, add_on: Size, began: Int) -> Int? {
+// Returns when the time limit expires for an add-on that began at this time, or none if it isn't
+// running down.
+pub fn Lock.expiry(self, add_on: Size, began: Int) -> Int? {
   claim (result is not none) == (@queue().size > 0 and not @is_on_hold(add_on))
   claim if result is some(time) { time == max(@charged_until, began) + @time_left(add_on) }
 
@@ -129,8 +130,8 @@ pub fn Lock.charge(edit self, add_on: Size, began: Int, now: Int) {
   }
 
   if @is_paused { return }
-  deadline = @deadline(add_on, began) else return
-  @unspent[add_on] = deadline - now
+  expiry = @expiry(add_on, began) else return
+  @unspent[add_on] = expiry - now
   @charged_until = now
 }
 

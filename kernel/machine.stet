@@ -1,4 +1,4 @@
-// The interpreter's inner loop. It runs one frame until it needs the kernel or its ticks are spent.
+// The interpreter's inner loop. It runs one frame until it needs the kernel or its slice is over.
 import ./heap
 import ./memory { Area, Memory, only_stored }
 import ./scratch { Scratch }
@@ -28,9 +28,10 @@ Fault is Shown {
   }
 }
 
-// Why the interpreter stopped.
+// Why the interpreter stopped. The end of a slice is nobody's fault, and the kernel decides whether
+// an add-on has run out of ticks.
 pub type Trap =
-  | out_of_ticks
+  | end_of_slice
   | log_full
   | fault(Fault)
   | allocate(u32, Slot)
@@ -40,7 +41,7 @@ pub type Trap =
   | call(Call)
   | finish(Int)
 
-// Unless the ticks ran out, position is that of the instruction that trapped, and its tick is
+// Unless the slice just ended, position is that of the instruction that trapped, and its tick is
 // counted.
 pub data Stop { trap: Trap, position: Size, ticks: Size }
 
@@ -139,7 +140,7 @@ pub fn execute(
     position = next
   }
 
-  Stop { trap: :out_of_ticks, position, ticks }
+  Stop { trap: :end_of_slice, position, ticks }
 }
 
 // Even a read needs the lock, or it could see a change that's later undone.

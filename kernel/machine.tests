@@ -41,9 +41,9 @@ test "each comparison jumps exactly when it holds" {
   }
 }
 
-test "an endless loop stops when its ticks are spent" {
+test "an endless loop stops at the end of its slice" {
   stop = run("again:\nx = 1\ngoto again", budget: 7)
-  expect stop == Stop { trap: :out_of_ticks, position: 1, ticks: 7 }
+  expect stop == Stop { trap: :end_of_slice, position: 1, ticks: 7 }
 }
 
 test "a script that runs off its end returns 0" {

@@ -6,6 +6,9 @@ import ./heap { Heap }
 import ./lock { Lock }
 import ./undo { UndoLog }
 
+// What the kernel keeps for a region. It has a name of its own because most code needs both this
+// and the region's number, as in `area = areas[region]`, and because users know that number as a
+// Region.
 pub data Area {
   name: Text,
   base: Size,

@@ -1,4 +1,5 @@
-// Gives turns to the tasks of the highest priority, in the order in which they were started.
+// Gives turns to the tasks of the highest priority, in a round. A task goes to the back when its
+// turn is over, and a new one joins the back of the round as it then stands.
 //
 // A task that's waiting for a lock lends its turn to the holder. So the holder gets a fair chance
 // to finish, and the waiter carries on as soon as it has.
@@ -97,7 +98,7 @@ fn Core.run_slice(edit self, limit: Size) -> Size {
   @charge_stalls(began: @now - ticks)
   if @now >= @next_check { @evict_hogs() }
   proof @stalls_are_watched()
-  if not @chained.is_empty() { @abort_overdue_stalls() }
+  if not @chained.is_empty() { @abort_expired_stalls() }
   proof @delays_are_noted()
   if not @deadlines.is_empty() or not @overdue_waiters.is_empty() { @enforce_deadlines() }
   @round().turn_left -= ticks
@@ -179,7 +180,7 @@ fn Core.run_task(edit self, index: Size, budget: Size) -> Size {
 
   stop = @interpret(index, budget)
   match stop.trap {
-    :out_of_ticks => {}
+    :end_of_slice => {}
     :log_full => @abort_for_full_log(index)
     :fault(fault) => @handle_fault(index, fault)
     :allocate(region, to) => if @allocate(index, region) is some(block) {
