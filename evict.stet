@@ -9,6 +9,7 @@ part kernel/add_ons
 part kernel/blocks
 part kernel/calls
 part kernel/chains
+part kernel/core
 part kernel/deadlines
 part kernel/events
 part kernel/locking
@@ -20,6 +21,7 @@ part kernel/rules/tasks
 part kernel/rules/time
 part kernel/rules/urgency
 part kernel/scheduler
+part kernel/tasks
 part kernel/urgency
 part kernel/watchdog
 part proofs/aborts
@@ -105,8 +107,6 @@ BadIndex is Shown {
   }
 }
 
-type RoutineEntry { name: Text, built_in: Size, add_on: Size? = none }
-
 pub type Kernel {
   core: Core,
   names: Names = Names {},
@@ -124,61 +124,10 @@ pub type Kernel {
   claim @core.no_deadline_is_due()
     and none_delays_the_overdue(@core.tasks, @core.memory.areas, @now)
 
-// All that changes as tasks run. It's apart from Kernel, whose claims have to hold whenever it's
-// passed to a function, so that a helper can do just a part of a change.
-type Core {
-  settings: Settings,
-  memory: Memory,
-  // For proofs, what memory's words would be if no unfinished add-on had changed them.
-  committed: ProofOnly<List<Int>>,
-  // For each block in use, the add-on whose allowance it counts against.
-  charged_to: List<Size?>,
-  scripts: List<Script> = [],
-  routines: List<RoutineEntry> = [],
-  // An add-on stays here when it's replaced, since a task may still be running it.
-  add_ons: List<AddOn> = [],
-  // A task's place in this list is reused, with its memory, once the task has ended.
-  tasks: List<Task> = [],
-  spare_tasks: List<Size> = [],
-  // A round for each priority, up to the highest that has been used.
-  rounds: List<Round>,
-  // The highest priority of any unfinished task, or 0 if there is none. Its round has the turn.
-  top: Priority = 0,
-  // The regions whose locks have waiters, and when to look at them next.
-  watched: SortedMap<u32, ()> = SortedMap(),
-  next_check: Int = Int.max_value(),
-  // Whether a task may have become, or stopped being, as urgent as the top priority since the locks
-  // were last paused and resumed.
-  has_urgency_changed: Bool = false,
-  // For proofs, how things stood then.
-  last_look: ProofOnly<Look> = proof_only(Look { tasks: [], areas: [] }),
-  // For proofs, the first region that evict_hogs has yet to look at, while it's running.
-  unchecked_from: ProofOnly<Int?> = proof_only(none),
-  // The regions whose locks may have waiters and a holder that's waiting outside any add-on, and
-  // the stalls that there were among them after the last slice.
-  chained: Set<u32> = Set(),
-  stalls: List<Stall> = [],
-  // The tasks that have yet to be overdue, by when they're due, then their numbers and places.
-  deadlines: SortedMap<(Int, Int, Size), ()> = SortedMap(),
-  // The overdue tasks that are waiting for each region, if it has any.
-  overdue_waiters: Map<u32, Set<Size>> = Map(),
-  events: List<Event> = [],
-  now: Int = 0,
-}
-
 pub fn Kernel.new(settings: Settings = Settings {}) -> Kernel {
   claim result.core.settings == settings
 
-  memory = Memory(settings.blocks, settings.block_words)
-  core = Core {
-    settings,
-    committed: proof_only(memory.words),
-    memory,
-    charged_to: List.filled(settings.blocks, none),
-    rounds: [Round { turn_left: settings.turn }],
-  }
-
-  Kernel { core }
+  Kernel { core: Core(settings) }
 }
 
 // Adds some words of kernel data, with a lock that a script has to hold to use them. An add-on may
@@ -273,36 +222,7 @@ pub fn Kernel.start(
   }
 
   @last_task += 1
-  index = @core.spare_tasks.pop() else {
-    @core.tasks.push(Task {})
-    @core.tasks.size - 1
-  }
-
-  spec was = old @core
-  prove every other: Size {
-    @core.spare_tasks.count_of(other)
-      == if other == index { 0 } else { was.spare_tasks.count_of(other) }
-  }
-
-  prove every other: Size {
-    @core.spare_tasks.has(other) == (other != index and was.spare_tasks.has(other))
-  }
-
-  prove every round in was.rounds { round.turns.items().count_of(index) == 0 }
-  prove every key: (Int, Int, Size) {
-    if was.deadlines.has(key) { key.2 != index }
-  }
-
-  prove @core.tasks[index].state is :ended and @core.tasks[index].transactions.is_empty()
-  edit task = @core.tasks[index]
-  task.id = @last_task
-  task.state = :new(routine.index, input)
-  task.priority = priority
-  @core.set_deadline(index, deadline)
-  @core.join_round(index)
-  prove turns_are_right(@core.tasks, @core.rounds, @core.top, @core.spare_tasks)
-  prove deadlines_are_right(@core.tasks, @core.spare_tasks, @core.deadlines, @core.now)
-  prove overdue_are_noted(@core.tasks, @core.overdue_waiters)
+  @core.start(@last_task, routine.index, input, priority, deadline)
   @last_task
 }
 

@@ -5,41 +5,9 @@
 // to finish, and the waiter carries on as soon as it has.
 part of evict
 
-// A new task has the routine that it will call, and the input for it.
-type State = new(u32, Int) | ready | waiting(u32) | ended
-
 // The tasks of one priority. The first has the turn, and keeps what's left of it while a higher
 // priority runs.
 type Round { turns: Deque<Size> = Deque(), turn_left: Size }
-
-type Task {
-  id: TaskId = 0,
-  priority: Priority = 0,
-  // The last tick of its deadline, and whether that tick is over.
-  due: Int? = none,
-  is_overdue: Bool = false,
-  state: State = :ended,
-  frames: List<Frame> = [],
-  // The frames' slots, end to end.
-  slots: List<Int> = [],
-  // The regions whose locks it holds, with each frame's after its caller's.
-  held: List<u32> = [],
-  // The add-ons that it's inside, outermost first.
-  transactions: List<Transaction> = [],
-  undo: UndoLog = UndoLog(),
-  // The blocks that those add-ons have allocated, and have freed.
-  allocated: List<BlockChange> = [],
-  freed: List<BlockChange> = [],
-  scratch: Scratch = Scratch(),
-  // Only differences in this count matter, so it carries on when the Task is reused.
-  ticks_used: Int = 0,
-}
-
-fn Task.frame(self) -> edit Frame { @frames[@frames.size - 1] }
-
-fn Task.slot(self, slot: script.Slot) -> edit Int { @slots[@frame().base + slot] }
-
-fn Task.complete_instruction(edit self) { @frame().position += 1 }
 
 fn Core.round(self) -> edit Round { @rounds[@top] }
 
