@@ -5,7 +5,9 @@
 
 pub module
 
+part kernel/aborts
 part kernel/add_ons
+part kernel/blame
 part kernel/blocks
 part kernel/calls
 part kernel/chains
@@ -22,8 +24,10 @@ part kernel/rules/time
 part kernel/rules/urgency
 part kernel/scheduler
 part kernel/tasks
+part kernel/transactions
 part kernel/urgency
 part kernel/watchdog
+part kernel/words
 part proofs/aborts
 part proofs/blocks
 part proofs/chains
@@ -261,7 +265,7 @@ pub fn Kernel.word(self, region: Region, index: Int) -> Int? {
 
   area = @core.memory.areas[region.index]
   if not 0 <= index < area.size { return none }
-  @committed_word(region, area.base + index)
+  @core.committed_word(region.index, area.base + index)
 }
 
 // Sets a word of a region at once, whoever holds its lock, as for a sensor's reading. It replaces
@@ -317,9 +321,9 @@ pub fn Kernel.block_word(self, region: Region, block: Int, index: Int) -> Int? {
   pool = @core.memory.heap
   if not pool.has_block(block) { return none }
   proof @core.committed_header_is_right(block)
-  header = @committed_word(region, pool.header_address(block))
+  header = @core.committed_word(region.index, pool.header_address(block))
   if header != heap.header_for(region.index) { return none }
-  @committed_word(region, try pool.word_address(block, index))
+  @core.committed_word(region.index, try pool.word_address(block, index))
 }
 
 // How many blocks a built-in script could allocate right now, which includes the reserve.
@@ -328,11 +332,6 @@ pub fn Kernel.free_blocks(self) -> Size { @core.memory.heap.free_count() }
 // Returns the task that holds a region's lock.
 pub fn Kernel.holder(self, region: Region) -> TaskId? {
   @core.tasks[try @core.memory.areas[region.index].lock.holder].id
-}
-
-fn Kernel.committed_word(self, region: Region, address: Size) -> Int {
-  holder = @core.memory.areas[region.index].lock.holder else return @core.memory.words[address]
-  @core.tasks[holder].undo.committed_value(@core.memory.words, address)
 }
 
 fn Kernel.add_script(edit self, source: Str) -> Size {
