@@ -38,22 +38,33 @@ fn Core.evict_spender(edit self, index: Size, resource: Resource) {
   task = @tasks[index]
   spent = task.transactions.find_last_where(each => task.has_run_out(each, resource))
     else panic("the tightest quota is some add-on's own")
-  heavy = task.transactions.find_last_where(each => @has_used_most(task, each, resource))
-  level = max(spent, heavy else spent)
-  is_blamed_for_caller =
-    heavy == level and task.transactions[..level].any(each => task.has_run_out(each, resource))
 
-  reason: Reason = match resource {
-    _ if level > spent => :exhausted_caller(resource)
-    :ticks => :out_of_ticks
-    :changes => :undo_log_full
+  if @heavy_callee(task, spent, resource) is some(callee) {
+    @evict(index, callee, :exhausted_caller(resource))
+    @abort_exhausted_callers(index)
+  } else {
+    spares_callers = @has_exhausted_a_caller(task, spent, resource)
+    @evict(index, spent, if resource is :ticks { :out_of_ticks } else { :undo_log_full })
+    if spares_callers { @abort_exhausted_callers(index) }
   }
-
-  @evict(index, level, reason)
-  if is_blamed_for_caller { @abort_exhausted_callers(index) }
 }
 
-// Aborts the add-ons that have no ticks left, once their callee has taken the blame.
+// Returns the level of the innermost add-on that this one is in the middle of calling, and that has
+// used most of its own allowance.
+fn Core.heavy_callee(self, task: Task, level: Size, resource: Resource) -> Size? {
+  innermost = try task.transactions.find_last_where(each => @has_used_most(task, each, resource))
+  if innermost > level { innermost } else { none }
+}
+
+// Whether an add-on that has run out takes the blame for a caller that ran out with it. It does on
+// the same terms as any callee, so not if it was allowed no changes and has made none.
+fn Core.has_exhausted_a_caller(self, task: Task, level: Size, resource: Resource) -> Bool {
+  @has_used_most(task, task.transactions[level], resource)
+    and task.transactions[..level].any(each => task.has_run_out(each, resource))
+}
+
+// Aborts the add-ons that have no ticks left, once their callee has taken the blame. They stay
+// enabled.
 fn Core.abort_exhausted_callers(edit self, index: Size) {
   proved require @is_sound() and index < @tasks.size
   claim @is_sound() and @only_aborted(old self)
