@@ -6,7 +6,7 @@ pub type Lock {
   pub readonly holder: Size? = none,
   pub readonly waiters: Deque<Size> = Deque(),
   // The last tick in which a holder let go of it.
-  pub readonly released_at: Int = 0,
+  released_at: Int = 0,
   // When this holder began to keep somebody waiting. It means nothing while there's no waiter.
   pub readonly contended_since: Int = 0,
   // The holder may call an add-on, or be blocked by it, many times, and all of that shares one time
@@ -43,6 +43,9 @@ pub fn Lock.has_waiter_besides(self, task: Size) -> Bool {
 
   @waiters.any(waiter => waiter != task)
 }
+
+// Whether the task that had the lock in this tick has kept it ever since.
+pub fn Lock.is_kept_since(self, tick: Int) -> Bool { @released_at < tick }
 
 // Takes the lock and returns true if it's free, and otherwise joins the queue.
 pub fn Lock.acquire(edit self, task: Size, now: Int) -> Bool {

@@ -1,5 +1,4 @@
 // The interpreter's inner loop. It runs one frame until it needs the kernel or its slice is over.
-import ./heap
 import ./memory { Area, Memory, only_stored }
 import ./scratch { Scratch }
 import ./script { Call, Instruction, Slot }
@@ -48,6 +47,11 @@ pub data Stop { trap: Trap, position: Size, ticks: Size }
 // The task that's running, and for how many ticks it may. Outside an add-on, it has no limit on its
 // undo log, and logs nothing.
 pub data Limits { task: Size, ticks: Size, undo_entries: Int? = none }
+
+pub fn Limits.is_outside_add_ons(self) -> Bool { @undo_entries is none }
+
+// A value for one of a region's own words, or for a word of this block.
+data Store { region: u32, block: Size? = none, address: Size, value: Int }
 
 pub fn execute(
   code: [Instruction],
@@ -102,11 +106,8 @@ pub fn execute(
         }
         :store(a) => {
           address = address_in(memory.areas[a.region], slots[a.index], task)
-          if not memory.write(a.region, address, slots[a.value], edit undo, limits.undo_entries) {
-            return Stop { trap: :log_full, position, ticks }
-          }
-
-          if limits.undo_entries is none { scratch.note_store(none) }
+          store = Store { region: a.region, address, value: slots[a.value] }
+          store.make(edit memory, edit undo, edit scratch, limits)
         }
         :load_block(a) => {
           address = address_in_block(memory, a.region, slots[a.block], slots[a.index], task)
@@ -114,11 +115,8 @@ pub fn execute(
         }
         :store_block(a) => {
           address = address_in_block(memory, a.region, slots[a.block], slots[a.index], task)
-          if not memory.write(a.region, address, slots[a.value], edit undo, limits.undo_entries) {
-            return Stop { trap: :log_full, position, ticks }
-          }
-
-          if limits.undo_entries is none { scratch.note_store(slots[a.block]) }
+          store = Store { region: a.region, block: slots[a.block], address, value: slots[a.value] }
+          store.make(edit memory, edit undo, edit scratch, limits)
         }
         :allocate(region, to) => {
           check_locked(memory.areas[region], task)
@@ -133,14 +131,34 @@ pub fn execute(
         :call(call) => return Stop { trap: :call(call), position, ticks }
         :finish(value) => return Stop { trap: :finish(slots[value]), position, ticks }
       }
-    } catch fault {
-      return Stop { trap: :fault(fault), position, ticks }
+    } catch problem {
+      trap: Trap = match problem {
+        Fault(fault) => :fault(fault)
+        LogFull(_) => :log_full
+      }
+
+      return Stop { trap, position, ticks }
     }
 
     position = next
   }
 
   Stop { trap: :end_of_slice, position, ticks }
+}
+
+data LogFull {}
+
+inline fn Store.make(
+  self,
+  edit memory: Memory,
+  edit undo: UndoLog,
+  edit scratch: Scratch,
+  limits: Limits,
+) fails LogFull {
+  if not memory.write(@region, @address, @value, edit undo, limits.undo_entries) { fail LogFull {} }
+
+  // An add-on's store may yet be undone, so scratch hears of it at the commit.
+  if limits.is_outside_add_ons() { scratch.note_store(@block) }
 }
 
 // Even a read needs the lock, or it could see a change that's later undone.
@@ -157,10 +175,9 @@ fn address_in(area: Area, index: Int, task: Size) -> Size fails Fault {
   area.base + index
 }
 
-pub inline fn check_block(memory: Memory, region: u32, block: Int, task: Size) fails Fault {
+inline fn check_block(memory: Memory, region: u32, block: Int, task: Size) fails Fault {
   check_locked(memory.areas[region], task)
-  if not memory.heap.has_block(block) { fail :bad_block }
-  if memory.words[memory.heap.header_address(block)] != heap.header_for(region) { fail :bad_block }
+  if not memory.is_allocated(region, block) { fail :bad_block }
 }
 
 inline fn address_in_block(memory: Memory, region: u32, block: Int, index: Int, task: Size) -> Size

@@ -211,7 +211,7 @@ inline fn Core.interpret(edit self, index: Size, budget: Size) -> machine.Stop {
   frame.position = stop.position
   task.ticks_used += stop.ticks
   @now += stop.ticks
-  if limits.undo_entries is none { @note_committed(index) }
+  if limits.is_outside_add_ons() { @note_committed(index) }
 
   prove locks_are_right(@tasks, @memory.areas)
   prove calls_are_right(@tasks, @add_ons)
