@@ -34,7 +34,7 @@ part proofs/chains
 part proofs/deadlines
 part proofs/locks
 part proofs/priorities
-part proofs/steps
+part proofs/soundness
 
 import sorted { SortedMap }
 

@@ -120,16 +120,15 @@ fn Core.release(edit self, index: Size, position: Size) {
     if @tasks[next].is_overdue { @remove_overdue_waiter(next, region) }
   }
 
-  prove locks_are_right(@tasks, @memory.areas)
-  prove calls_are_right(@tasks, @add_ons)
-  prove logs_are_right(@tasks, @memory)
-  prove blocks_are_right(@tasks, @memory)
-  prove logs_lead_to(@committed, @tasks, @memory)
-  prove every one in @tasks { one.keeps_callers_work(@memory.words) }
-  prove @timers_are_right()
-  prove turns_are_right(@tasks, @rounds, @top, @spare_tasks)
-  prove deadlines_are_right(@tasks, @spare_tasks, @deadlines, @now)
-  prove overdue_are_noted(@tasks, @overdue_waiters)
+  prove every at, task in @tasks {
+    if task.state is :waiting(_) { identical(task, (old @tasks)[at]) }
+  }
+
+  prove @has_urgency_changed or every at: Size {
+    low_wait(@tasks, @memory.areas, @top, at) == low_wait(old @tasks, (old @memory).areas, @top, at)
+  }
+
+  proof @is_sound_by_parts()
 }
 
 fn Core.stop_waiting(edit self, index: Size) {

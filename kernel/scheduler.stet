@@ -152,29 +152,27 @@ fn Core.run_task(edit self, index: Size, budget: Size) -> Size {
     :log_full => @abort_for_full_log(index)
     :fault(fault) => @handle_fault(index, fault)
     :allocate(region, to) => if @allocate(index, region) is some(block) {
-      spec before = self
-      @tasks[index].slot(to) = block
-      @tasks[index].complete_instruction()
-      proof @is_sound_after_step(before, index)
+      @complete_instruction(index, output: (to, block))
     }
-    :free(region, block) => if @free(index, region, block) {
-      spec before = self
-      @tasks[index].complete_instruction()
-      proof @is_sound_after_step(before, index)
-    }
+    :free(region, block) => if @free(index, region, block) { @complete_instruction(index) }
     :lock(region) => @lock(index, region)
     :unlock(region) => @unlock(index, region)
-    :call(call) => {
-      spec before = self
-      @tasks[index].frame().result_slot = call.to
-      proof @is_sound_after_step(before, index)
-      @enter(index, call.routine, @tasks[index].slot(call.input))
-    }
+    :call(call) => @call(index, call)
     :finish(result) => @leave(index, result)
   }
 
   @abort_if_out_of_ticks(index)
   stop.ticks
+}
+
+// Moves a task past the instruction that trapped, and puts any output in its slot.
+inline fn Core.complete_instruction(edit self, index: Size, output: (script.Slot, Int)? = none) {
+  proved require @is_sound() and @is_ready(index)
+  claim @is_sound()
+
+  if output is some((to, value)) { @tasks[index].slot(to) = value }
+  @tasks[index].complete_instruction()
+  proof @is_sound_by_parts()
 }
 
 // Runs a task's innermost frame until it needs the kernel, within the limits of all of its add-ons.
@@ -213,12 +211,6 @@ inline fn Core.interpret(edit self, index: Size, budget: Size) -> machine.Stop {
   @now += stop.ticks
   if limits.is_outside_add_ons() { @note_committed(index) }
 
-  prove locks_are_right(@tasks, @memory.areas)
-  prove calls_are_right(@tasks, @add_ons)
-  prove logs_are_right(@tasks, @memory)
-  prove blocks_are_right(@tasks, @memory)
-  prove logs_lead_to(@committed, @tasks, @memory)
-  prove every one in @tasks { one.keeps_callers_work(@memory.words) }
-  prove @timers_are_right()
+  proof @is_sound_by_parts()
   stop
 }
