@@ -20,7 +20,7 @@ inline fn Core.call(edit self, index: Size, call: script.Call) {
   claim @next_check == old @next_check or @next_check >= @now
 
   @tasks[index].frame().result_slot = call.to
-  proof @is_sound_by_parts()
+  proof @is_sound_by_parts()  // For importers.
   @enter(index, call.routine, @tasks[index].slot(call.input))
 }
 

@@ -120,7 +120,7 @@ fn Core.first_delay(self) -> Delay? {
 
     last = @last_lock(region, edit ends)
     task = @memory.areas[last].lock.holder else panic("a lock that's waited for has a holder")
-    proof @is_clear_behind(region, last, task)
+    proof @is_clear_behind(region, last, task)  // For importers.
     level = @answerable(task, last) else continue
     spec earlier = first
     for overdue in waiters {
@@ -135,11 +135,11 @@ fn Core.first_delay(self) -> Delay? {
       if waiter.priority >= @tasks[task].priority
           and (first is not some(other) or Int(waiter.id) < Int(@tasks[other.overdue].id)) {
         first = Delay { overdue, last: proof_only(last), task, level }
-        prove first is some(delay) and @is_real_delay(delay)
+        prove first is some(delay) and @is_real_delay(delay)  // For importers.
       }
     }
 
-    prove if first is none { @is_clear_at(region) }
+    prove if first is none { @is_clear_at(region) }  // For importers.
   }
 
   first

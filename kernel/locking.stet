@@ -120,10 +120,12 @@ fn Core.release(edit self, index: Size, position: Size) {
     if @tasks[next].is_overdue { @remove_overdue_waiter(next, region) }
   }
 
+  // For importers: no task has begun to wait, so there's no new chain.
   prove every at, task in @tasks {
     if task.state is :waiting(_) { identical(task, (old @tasks)[at]) }
   }
 
+  // For importers: either the pauses will be updated, or the waits that they go by are the same.
   prove @has_urgency_changed or every at: Size {
     low_wait(@tasks, @memory.areas, @top, at) == low_wait(old @tasks, (old @memory).areas, @top, at)
   }

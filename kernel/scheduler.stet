@@ -172,7 +172,7 @@ inline fn Core.complete_instruction(edit self, index: Size, output: (script.Slot
 
   if output is some((to, value)) { @tasks[index].slot(to) = value }
   @tasks[index].complete_instruction()
-  proof @is_sound_by_parts()
+  proof @is_sound_by_parts()  // For importers.
 }
 
 // Runs a task's innermost frame until it needs the kernel, within the limits of all of its add-ons.

@@ -1,11 +1,15 @@
-// The lemma that helps a change to the kernel prove is_sound again. No rule depends on what it
-// says.
+// The lemma that helps a change to the kernel prove is_sound again. No rule depends on it.
+//
+// A program that imports this package proves its claims again when it's released, without
+// proofs/found/, and its search can go differently. So a proof that only just passes here can fail
+// there. The steps that are marked "For importers" guard against that: `stet prove --thorough`
+// passes without them, so run slow/release.sh before you remove one.
 part of evict
 
-// This is is_sound, taken apart. The prover's search has a limit for each goal, and is_sound as a
-// whole is too large a goal for a function that itself edits tasks, locks or words. Citing this
-// makes each line a goal of its own, which can use those above it. A new part of is_sound needs a
-// line here.
+// This is is_sound, taken apart. The prover's search has a limit for each goal, and is_sound is
+// often too large a goal for a function that itself edits tasks, locks or words. Citing this makes
+// each line a goal of its own, which can use those above it. A new part of is_sound needs a line
+// here.
 proof fn Core.is_sound_by_parts(self) {
   require locks_are_right(@tasks, @memory.areas)
   require calls_are_right(@tasks, @add_ons)
