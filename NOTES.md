@@ -85,8 +85,8 @@ These are the ones that neither SPEC.md nor README.md gives.
   here, and the call panics if there is none.
 
 **Blocks**
-- A block counts against the innermost add-on that was running when it was allocated, until it's
-  freed and that's committed. An add-on that's installed again starts from no blocks.
+- A block counts against the innermost add-on that was running when it was allocated. An add-on that's
+  installed again starts from no blocks.
 - The reserve also binds a built-in script that an add-on has called. It may be larger than the heap, and
   then add-ons get no blocks.
 - A block leaves the heap as soon as it's allocated, so `free_blocks` shows unfinished add-ons' too.
