@@ -81,8 +81,9 @@ These rules are proved for any scripts, any number of tasks and any order of cal
 - While a task is unfinished, none of lower priority runs, except on the turn of one that's waiting for
   it. A task that's past its deadline is never inside an add-on.
 
-The rules about time go by the kernel's own counts of ticks, and keeping those counts is only tested.
-The proofs also only cover calls that return. `stet prove --list-claims` prints all of the claims.
+The rules about an allowance of ticks and about time limits go by the kernel's own counts, and keeping
+those counts is only tested. The proofs also only cover calls that return.
+`stet prove --list-claims` prints all of the claims.
 
 These are only tested:
 - **Steering finishes in time.** The proofs limit each add-on, but don't add up the waits.
